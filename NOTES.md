@@ -1,0 +1,28 @@
+# Notes
+
+## Open questions
+- **What counts as a pointed or a looped tip?** In a textbook, a point needs a hole on the wheel's
+  very rim and a loop needs one beyond it, and no real wheel has either. So the words go by how the
+  drawing looks. A wheel with more than half of the ring's teeth sweeps each petal into a loop. Its
+  tips are *looped*, unless the pen turns them within 1% of the flower's radius, when the loop closes
+  up and they're *pointed*. A smaller wheel draws a star, whose tips are *pointed* if the pen turns
+  them within 4%, and otherwise *rounded*.
+- **May layers use different rings?** They may, since otherwise a petal count that she owns the gears
+  for could become a substitute. The instructions say when to swap rings.
+- **Does every smaller wheel roll in every larger ring?** It's taken to. A real wheel that's only a
+  few teeth smaller than its ring may jam.
+- **Does each hole line up with a tooth?** It's taken to. If one doesn't, its layer is turned from the
+  preview by less than a tooth.
+
+## Rules that must always hold
+1. The petals and laps that I'm told are exactly what my gears draw: the line closes on that lap, and
+   no sooner.
+2. I'm only told to use rings, wheels and holes that are in my box, and the wheel fits in the ring.
+3. If my box can draw the petals that I asked for, I get them. If it can't, I get the nearest count,
+   and it's labeled as a substitute.
+4. No combination is ranked above one that fits my request better.
+5. Layers start on whole teeth, and one never lands on top of another while there's a tooth to spare.
+6. The picture shows what I'll get by following the instructions.
+7. My list of gears is never overwritten.
+
+## Other rules
