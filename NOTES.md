@@ -26,3 +26,6 @@
 7. My list of gears is never overwritten.
 
 ## Other rules
+- A gear has 1 to 10,000 teeth, and a length is 0.01 to 100,000 mm. So a hole at a wheel's very
+  center, which only draws a circle, can't be listed.
+- A hole on or beyond its wheel's rim is refused, and so is a ring, wheel or hole that's listed twice.
