@@ -1,7 +1,7 @@
 // The teacher's box of gears, and the text file that lists it.
 import ./gears { Teeth, max_teeth }
 
-type Hundredths = Decimal(2)
+pub type Hundredths = Decimal(2)
 
 // The limit is far beyond any real gear, and keeps products with tooth counts exact.
 pub type Millimeters = Hundredths where 0 < it <= 100_000

@@ -1,0 +1,49 @@
+// The shape that one pen hole draws.
+import ./gears { Pair }
+import ./inventory { Hole, Scale }
+
+pub type Percent = Int where 0 <= it <= 100
+
+// Each of these looks more like its neighbors than like the other.
+pub type Tips = pointed | rounded | looped
+
+// A tip looks pointed if the pen turns it within this share of the flower's radius. A loop has to
+// be much tighter than the corner of a star before it closes up.
+const pointed_star_radius = 0.04
+const pointed_loop_radius = 0.01
+
+// A ring, a wheel and one of its holes.
+pub data Rosette { pair: Pair, hole: Hole, scale: Scale }
+
+// The radius of the circle that the wheel's center follows. Like the other lengths, it's in
+// millimeters.
+pub fn Rosette.orbit(self) -> F64 { @scale.radius(@pair.ring - @pair.wheel) }
+
+pub fn Rosette.outer_radius(self) -> F64 { @orbit() + @hole.radius() }
+
+// The width of the blank center, as a share of the flower's width, to the nearest percent.
+pub fn Rosette.opening(self) -> Percent {
+  // Both lengths are multiplied up to whole numbers, so that the rounding is exact.
+  orbit = (@pair.ring - @pair.wheel) * @scale.diameter.units
+  hole = 2 * @scale.teeth * @hole.distance.units
+  inner = (orbit - hole).abs()
+  outer = orbit + hole
+  (200 * inner + outer) / (2 * outer)
+}
+
+// The curve's radius of curvature at a tip, as a share of the flower's radius.
+fn Rosette.tip_radius(self) -> F64 {
+  wheel = @scale.radius(@pair.wheel)
+  hole = @hole.radius()
+  curvature_radius = @orbit() * (wheel - hole).powi(2) / (wheel * wheel + @orbit() * hole)
+  curvature_radius / @outer_radius()
+}
+
+pub fn Rosette.tips(self) -> Tips {
+  // A wheel that covers the ring's center takes the pen more than halfway around it for each petal.
+  if 2 * @pair.wheel > @pair.ring {
+    if @tip_radius() < pointed_loop_radius { :pointed } else { :looped }
+  } else {
+    if @tip_radius() < pointed_star_radius { :pointed } else { :rounded }
+  }
+}
