@@ -1,0 +1,98 @@
+// What the teacher asks for, in words such as `12 looped 30% crimson gold`.
+import colors
+import ./rosette { Percent, Tips }
+
+pub type Positive = Int where it >= 1
+
+pub data Pen { name: Text, color: colors.Color }
+
+// One shape, which is drawn once with each pen. `choice` is its place in the ranking.
+pub data Request {
+  petals: Positive,
+  opening: Percent? = none,
+  tips: Tips? = none,
+  choice: Positive? = none,
+  pens: List<Pen> = [],
+}
+
+pub data BadWord { word: Text, reason: Text }
+
+// A request that names no pen gets the first of these that's free.
+const spare_pens = ["crimson", "royalblue", "darkorange", "seagreen", "purple", "teal", "sienna"]
+
+pub fn Request.layer_count(self) -> Positive { max(@pens.size, 1) }
+
+pub fn Request.description(self) -> Text {
+  var parts: List<Text> = [@petals.with_noun("petal", "petals")]
+  if @tips is some(tips) { parts.push("{tips.name} tips") }
+  if @opening is some(opening) { parts.push("{opening}% opening") }
+  parts.join(", ")
+}
+
+fn parse_pen(word: Str) -> Pen? {
+  color = try colors.parse(word)
+  if color.alpha() != 255 { return none }
+  Pen { name: word.lower_ascii(), color }
+}
+
+fn refuse(word: Str, reason: Str) -> BadWord { BadWord { word, reason } }
+
+fn Request.add_word(edit self, word: Str) {
+  if word.strip_suffix("%") is some(digits) {
+    if @opening is not none { fail refuse(word, "is a second opening for one petal count") }
+    number = digits.to_int() else fail refuse(word, "isn't a whole percentage")
+    @opening = Percent.of(number) else fail refuse(word, "isn't from 0% to 100%")
+  } else if word.strip_prefix("choice=") is some(digits) {
+    if @choice is not none { fail refuse(word, "is a second choice for one petal count") }
+    number = digits.to_int() else fail refuse(word, "needs a number, as in choice=2")
+    @choice = Positive.of(number) else fail refuse(word, "isn't a choice, since they count from 1")
+  } else if Tips.from_name(word.lower_ascii()) is some(tips) {
+    if @tips is not none {
+      fail refuse(word, "is a second kind of tip for one petal count")
+    }
+
+    @tips = tips
+  } else {
+    pen = parse_pen(word) else fail refuse(
+      word,
+      "isn't a petal count, an opening such as 30%, pointed, rounded, looped or a pen's color",
+    )
+    @pens.push(pen)
+  }
+}
+
+// Gives a pen to each request that has none, and repeats colors as little as it can.
+fn lend_pens(edit requests: List<Request>) {
+  spares = spare_pens.map(name => parse_pen(name) else panic("each spare pen has a color's name"))
+  var times_used = Map<u32, Int>()
+  for request in requests {
+    for pen in request.pens { times_used.increment(pen.color.rgba) }
+  }
+
+  for edit request in requests {
+    if not request.pens.is_empty() { continue }
+    pen = spares.min_by(spare => times_used.get(spare.color.rgba) else 0)
+      else panic("there are spare pens")
+    times_used.increment(pen.color.rgba)
+    request.pens.push(pen)
+  }
+}
+
+// Each plain number begins a request, and the words after it describe that request. Every request
+// in the result has a pen.
+pub fn parse(text: Str) -> List<Request> {
+  var requests = List<Request>()
+  for word in text.replace(",", " ").words() {
+    if word.to_int() is some(number) {
+      petals = Positive.of(number) else fail refuse(word, "is too few petals")
+      requests.push(Request { petals })
+    } else {
+      edit request = requests.last()
+        else fail refuse(word, "needs a petal count before it, as in 12 looped 30% red")
+      request.add_word(word)
+    }
+  }
+
+  lend_pens(edit requests)
+  requests
+}

@@ -1,0 +1,32 @@
+fn summary(text: Str) -> Text {
+  requests = parse(text) catch bad { return "{bad.word} {bad.reason}" }
+  requests.map(it => "{it.description()}: {it.pens.map(pen => pen.name).join(" ")}").join("; ")
+}
+
+test summary {
+  "12 looped 30% red Gold" => "12 petals, looped tips, 30% opening: red gold"
+  "5,#c03,0%,Pointed 1"    => "5 petals, pointed tips, 0% opening: #c03; 1 petal: crimson"
+  "8 9 10 crimson"         => "8 petals: royalblue; 9 petals: darkorange; 10 petals: crimson"
+  "0"                      => "0 is too few petals"
+  "red 12"                 => "red needs a petal count before it, as in 12 looped 30% red"
+  "12 101%"                => "101% isn't from 0% to 100%"
+  "12 2.5%"                => "2.5% isn't a whole percentage"
+  "12 10% 20%"             => "20% is a second opening for one petal count"
+  "12 looped pointed"      => "pointed is a second kind of tip for one petal count"
+  "12 choice=0"            => "choice=0 isn't a choice, since they count from 1"
+  "12 choice=b"            => "choice=b needs a number, as in choice=2"
+  "12 choice=1 choice=2"   => "choice=2 is a second choice for one petal count"
+}
+
+test "a choice belongs to the petal count before it" {
+  expect parse("12 choice=3 8").map(request => request.choice) == [some(3), none]
+}
+
+test "a pen has to be a color that shows" {
+  word = each("loopy", "transparent", "#ff000080")
+  expect parse("12 {word}") fails BadWord { .. }
+}
+
+test "the spare pens are used again when they run out" {
+  expect parse("3 4 5 6 7 8 9 10")[7].pens[0].name == "crimson"
+}
