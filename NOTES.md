@@ -30,3 +30,4 @@
   center, which only draws a circle, can't be listed.
 - A hole on or beyond its wheel's rim is refused, and so is a ring, wheel or hole that's listed twice.
 - A request that names no pen gets a color that no other layer has, while any of seven is free.
+- When no opening is asked for, the ranking aims for 20%. Combinations that tie keep the box's order.

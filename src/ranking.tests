@@ -1,0 +1,53 @@
+import ./inventory
+import ./request as requests
+
+// Ranks a box in which a gear's radius is one millimeter for each tooth. Each combination is shown
+// as ring/wheel/hole.
+fn ranked(gears: Str, words: Str, pinned_ring: Teeth? = none) -> Text {
+  owned = inventory.parse("scale 96 teeth 192 mm\n{gears.replace("; ", "\n")}")
+  rank(owned, requests.parse(words)[0], pinned_ring)
+    .map(it => "{it.pair.ring}/{it.pair.wheel}/{it.hole.number}")
+    .join(" ")
+}
+
+test "only the requested petal count is listed when the box has it" {
+  expect ranked("ring 96; wheel 36 holes 28; wheel 40 holes 5", "12 pointed 36%") == "96/40/1"
+}
+
+test "the nearest counts on both sides compete when it doesn't" {
+  gears = "ring 96; wheel 24 holes 19; wheel 36 holes 28; wheel 56 holes 30"
+  expect ranked(gears, "10 pointed") == "96/36/1 96/56/1"
+  expect ranked(gears, "10 looped") == "96/56/1 96/36/1"
+  expect ranked(gears, "1") == "96/24/1"
+  expect ranked(gears, "9223372036854775807") == "96/56/1"
+}
+
+test "the tips matter more than the opening, and rounded ones are second best" {
+  gears = "ring 96; wheel 40 holes 32 18; wheel 56 holes 40"
+  expect ranked(gears, "12 looped 27%") == "96/56/1 96/40/2 96/40/1"
+  expect ranked(gears, "12 pointed 0%") == "96/40/1 96/40/2 96/56/1"
+  expect ranked(gears, "12 45%") == "96/40/2 96/40/1 96/56/1"
+  expect ranked(gears, "12") == "96/40/1 96/56/1 96/40/2"
+}
+
+test "a ring with a starting tooth for each pen comes first" {
+  gears = "ring 96; ring 144; wheel 46 holes 30; wheel 69 holes 30"
+  expect ranked(gears, "48 25% red blue") == "96/46/1 144/69/1"
+  expect ranked(gears, "48 25% red blue green") == "144/69/1 96/46/1"
+}
+
+test "the pinned ring is kept, unless another fits the request better" {
+  gears = "ring 96; ring 144; wheel 40 holes 32; wheel 60 holes 20"
+  expect ranked(gears, "12") == "96/40/1 144/60/1"
+  expect ranked(gears, "12", pinned_ring: 144) == "144/60/1 96/40/1"
+  expect ranked(gears, "12 27%", pinned_ring: 144) == "96/40/1 144/60/1"
+}
+
+test "of two that look alike, the one with fewer laps comes first" {
+  expect ranked("ring 96; wheel 56 holes 20; wheel 40 holes 28", "12") == "96/40/1 96/56/1"
+}
+
+test "a wheel has to be smaller than its ring" {
+  expect ranked("ring 40; wheel 40 holes 5; wheel 60 holes 5", "2") == ""
+  expect ranked("", "2") == ""
+}
