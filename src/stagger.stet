@@ -1,0 +1,132 @@
+// Chooses the ring tooth at which each layer starts, so that its tips fall between the others'.
+//
+// Starting one tooth further on turns a drawing by one tooth. Turning it by a whole petal changes
+// nothing, so a layer has just `spacing` different starts.
+import ./gears { Pair, Teeth }
+
+// Where a layer's tips touch: every `spacing` teeth around a ring.
+pub data Pattern { ring: Teeth, spacing: Teeth }
+
+pub fn pattern(pair: Pair) -> Pattern {
+  Pattern { ring: pair.ring, spacing: pair.teeth_per_petal() }
+}
+
+// Spreads `count` layers of one pattern as evenly as whole teeth allow, and returns where the one
+// at `place` starts. If there are too few teeth, they're used in turn.
+fn spread(place: Size, count: Size, spacing: Teeth, shift: Size) -> Int {
+  claim 0 <= result < spacing
+
+  offset = if place < count <= spacing { place * spacing / count } else { place }
+  (shift + offset) % spacing
+}
+
+// The smallest angle between a tip of one layer and a tip of the other, in turns.
+fn tip_gap(a: Pattern, a_start: Int, b: Pattern, b_start: Int) -> F64 {
+  // In these units a tooth of either ring is a whole number.
+  turn = a.ring * b.ring
+  period = (a.spacing * b.ring).gcd(b.spacing * a.ring)
+  ahead = (a_start * b.ring - b_start * a.ring).floor_mod(period)
+  F64(min(ahead, period - ahead)) / F64(turn)
+}
+
+// Turns each pattern's layers together, to keep their tips as far as possible from those of the
+// patterns before it.
+fn choose_shifts(patterns: [Pattern]) -> Map<Pattern, Size> {
+  var shifts = Map<Pattern, Size>(), placed = List<(Pattern, Int)>()
+  for current in patterns {
+    if shifts.has(current) { continue }
+    count = min(patterns.count(other => other == current), current.spacing)
+
+    var best: Size = 0, widest = 0.0
+    for shift in 0..current.spacing {
+      var narrowest = 1.0
+      for place in 0..count {
+        start = spread(place, count, current.spacing, shift)
+        for (other, other_start) in placed {
+          narrowest = min(narrowest, tip_gap(current, start, other, other_start))
+        }
+      }
+
+      if narrowest > widest {
+        best = shift
+        widest = narrowest
+      }
+    }
+
+    shifts[current] = best
+    for place in 0..count {
+      placed.push((current, spread(place, count, current.spacing, best)))
+    }
+  }
+
+  shifts
+}
+
+// Returns each layer's starting tooth, counted clockwise from the top of its ring.
+pub fn starting_teeth(patterns: [Pattern]) -> List<Int> {
+  claim result.size == patterns.size
+  claim every i in 0..patterns.size { 0 <= result[i] < patterns[i].spacing }
+
+  // Layers of one pattern only share a start if there are more of them than starts.
+  claim every j in 0..patterns.size {
+    every i in 0..j {
+      if patterns[i] == patterns[j] and result[i] == result[j] {
+        patterns.count_of(patterns[j]) > patterns[j].spacing
+      }
+    }
+  }
+
+  shifts = choose_shifts(patterns)
+  var starts = List<Int>()
+  for index, current in patterns {
+    invariant starts.size == index
+    invariant every i in 0..index {
+      starts[i] == start_at(patterns, i, shifts.get(patterns[i]) else 0)
+    }
+
+    shift = shifts.get(current) else panic("every pattern has a shift")
+    starts.push(start_at(patterns, index, shift))
+  }
+
+  prove every j in 0..patterns.size {
+    every i in 0..j {
+      if patterns[i] == patterns[j] and starts[i] == starts[j] {
+        patterns.count_of(patterns[j]) > patterns[j].spacing
+      }
+    }
+  } by {
+    starts_differ(patterns, i, j, shifts.get(patterns[j]) else 0)
+  }
+
+  starts
+}
+
+fn start_at(patterns: [Pattern], index: Size, shift: Size) -> Int {
+  current = patterns[index]
+  place = patterns[..index].count(other => other == current)
+  spread(place, patterns.count(other => other == current), current.spacing, shift)
+}
+
+proof fn starts_differ(patterns: [Pattern], i: Size, j: Size, shift: Size) {
+  require i < j < patterns.size
+  claim if patterns[i] == patterns[j] and patterns.count_of(patterns[j]) <= patterns[j].spacing {
+    start_at(patterns, i, shift) != start_at(patterns, j, shift)
+  }
+
+  current = patterns[j]
+  count = patterns.count(other => other == current)
+  if patterns[i] == current and count <= current.spacing {
+    first = patterns[..i].count(other => other == current)
+    second = patterns[..j].count(other => other == current)
+    prove first < second < count
+    spread_differs(first, second, count, current.spacing, shift)
+  }
+}
+
+proof fn spread_differs(first: Size, second: Size, count: Size, spacing: Teeth, shift: Size) {
+  require first < second < count <= spacing
+  claim spread(first, count, spacing, shift) != spread(second, count, spacing, shift)
+
+  prove first * spacing + count <= second * spacing
+  prove 0 <= first * spacing / count < second * spacing / count < spacing
+}
