@@ -1,0 +1,106 @@
+// The words that tell the teacher how to draw a flower. The terminal and the picture share them.
+import unicode
+import ./flower { Flower, Layer, Pick, is_substitute }
+import ./rosette { Rosette }
+
+// All that's said about one layer. `warnings` say where it differs from what was asked for.
+pub data Card { title: Text, summary: Text, steps: List<Text>, warnings: List<Text> }
+
+pub fn width(rosette: Rosette) -> Text { "{(2.0 * rosette.outer_radius()).to_fixed(0)} mm" }
+
+fn ring_step(flower: Flower, index: Size) -> Text {
+  ring = flower.layers[index].rosette.pair.ring
+  if index == 0 {
+    "Pin ring {ring} to the paper, and call its top tooth 0."
+  } else if flower.layers[index - 1].rosette.pair.ring == ring {
+    "Leave ring {ring} where it is."
+  } else {
+    "Swap to ring {ring}, on the same center, with tooth 0 at the top."
+  }
+}
+
+fn wheel_step(layer: Layer) -> Text {
+  wheel = layer.rosette.pair.wheel
+  direction = if layer.start == 0 { "" } else { ", counting clockwise" }
+  "Set wheel {wheel} so that hole {layer.rosette.hole.number} points at tooth {layer.start}{direction}."
+}
+
+fn warnings(flower: Flower, index: Size) -> List<Text> {
+  layer = flower.layers[index]
+  var notes = List<Text>()
+  if is_substitute(layer.rosette, layer.request) {
+    wanted = layer.request.petals.with_noun("petal", "petals")
+    nearest = layer.rosette.pair.petals()
+    notes.push("Substitute: nothing in your box draws {wanted}. The nearest is {nearest}.")
+  }
+
+  if layer.request.tips is some(tips) and tips != layer.rosette.tips() {
+    notes.push("You asked for {tips.name} tips, but these are {layer.rosette.tips().name}.")
+  }
+
+  if flower.retraced_by(index) is some(earlier) {
+    notes.push("This retraces layer {earlier + 1}, as there's no free tooth to start from.")
+  }
+
+  notes
+}
+
+pub fn card(flower: Flower, index: Size) -> Card {
+  layer = flower.layers[index]
+  rosette = layer.rosette
+  laps = rosette.pair.laps().with_noun("lap", "laps")
+  Card {
+    title: "Layer {index + 1}: {layer.pen.name} pen",
+    summary: "{rosette.pair.petals()} petals, {rosette.tips().name} tips, "
+      + "{rosette.opening()}% opening, {width(rosette)} wide",
+    steps: [
+      ring_step(flower, index),
+      wheel_step(layer),
+      "With the pen in hole {rosette.hole.number}, roll {laps} to close the line.",
+    ],
+    warnings: warnings(flower, index),
+  }
+}
+
+fn Card.text(self) -> Text {
+  var text = "{@title}\n  {@summary}\n"
+  for warning in @warnings { text.add("  ! {warning}\n") }
+  for index, step in @steps { text.add("  {index + 1}. {step}\n") }
+  text
+}
+
+fn ranking_row(pick: Pick, index: Size) -> List<Text> {
+  rosette = pick.ranked[index]
+  [
+    if index == pick.chosen { "> {index + 1}" } else { "{index + 1}" },
+    "{rosette.pair.ring}",
+    "{rosette.pair.wheel}",
+    "{rosette.hole.number}",
+    "{rosette.pair.petals()}",
+    "{rosette.pair.laps()}",
+    "{rosette.opening()}%",
+    width(rosette),
+    rosette.tips().name,
+    if is_substitute(rosette, pick.request) { "substitute" } else { "" },
+  ]
+}
+
+// Lists the best `top` combinations, and the chosen one wherever it's ranked.
+fn ranking_text(pick: Pick, top: Int) -> Text {
+  var rows: List<List<Text>> = [
+    ["choice", "ring", "wheel", "hole", "petals", "laps", "opening", "width", "tips"],
+  ]
+  for index in 0..pick.ranked.size {
+    if index < top or index == pick.chosen { rows.push(ranking_row(pick, index)) }
+  }
+
+  choices = pick.ranked.size.with_noun("choice", "choices")
+  "{pick.request.description()} ({choices})\n{unicode.format_table(rows, [unicode.Align.right; 8])}"
+}
+
+// The ranking for each request, and then the steps for each pen.
+pub fn report(flower: Flower, top: Int) -> Text {
+  var sections = flower.picks.map(pick => ranking_text(pick, top))
+  for index in 0..flower.layers.size { sections.push(card(flower, index).text()) }
+  sections.join("\n")
+}
