@@ -1,6 +1,6 @@
-// flower BOX REQUEST...
+// flower BOX REQUEST... [-o FILE]
 //
-// Reads the box of gears and the requests, and prints how to draw the flower.
+// Reads the box of gears and the requests, prints how to draw the flower, and saves its picture.
 import cli
 import io
 import system
@@ -8,6 +8,7 @@ import ./flower { Flower }
 import ./instructions
 import ./inventory { Inventory }
 import ./request { Positive, Request }
+import ./sheet
 
 // Chooses rings, wheels and pen holes from your box to draw a layered flower.
 //
@@ -22,14 +23,15 @@ import ./request { Positive, Request }
 //   red gold ...               a pen's color for each layer
 //   choice=2                   to draw the second best combination
 //
-// For example: flower box.txt 12 looped 30% red gold 24 pointed navy
+// For example: flower box.txt 12 looped 30% red gold 24 pointed navy -o flower.svg
 data Options {
   box: cli.File,
   words: List<Text>,
+  out: cli.File?,     // where to save the SVG, which previews and explains each layer
   top: Positive = 5,  // how many combinations to list for each request
 }
 
-Options is cli.Cli { box as "BOX", words as "REQUEST" }
+Options is cli.Cli { box as "BOX", words as "REQUEST", out as "-o --out FILE" }
 
 // The ways that a run can fail. Each one holds the message for the user.
 type Failure = not_in_box(Text) | bad_input(Text) | write_failed(Text)
@@ -46,11 +48,11 @@ fn read_requests(words: [Text]) -> List<Request> {
   requests
 }
 
-fn read_box(file: cli.File) -> Inventory {
-  text = io.read_text(file.path()) catch e { fail Failure.bad_input("{e}") }
+fn read_box(path: Path, name: Str) -> Inventory {
+  text = io.read_text(path) catch e { fail Failure.bad_input("{e}") }
   inventory.parse(text) catch mistake {
     line = if mistake.line is some(number) { ", line {number}" } else { "" }
-    fail Failure.bad_input("{file.text()}{line}: {mistake.message}")
+    fail Failure.bad_input("{name}{line}: {mistake.message}")
   }
 }
 
@@ -64,9 +66,23 @@ fn design(owned: Inventory, requests: [Request]) -> Flower {
   }
 }
 
+fn save_sheet(designed: Flower, out: Path, box: Path) {
+  // Nothing is saved until the file is known not to be the list of gears.
+  claim before io.save_or_print(_, _) { io.is_same_file(out, box) returned false }
+
+  is_box = io.is_same_file(out, box) catch e { fail Failure.write_failed("{e}") }
+  if is_box {
+    fail Failure.bad_input("--out would overwrite your list of gears")
+  }
+
+  svg = sheet.draw(designed)
+  io.save_or_print(out, add => add(svg)) catch e { fail Failure.write_failed("{e}") }
+}
+
 fn run(options: Options) {
   requests = read_requests(options.words)
-  designed = design(read_box(options.box), requests)
+  designed = design(read_box(options.box.path(), options.box.text()), requests)
+  if options.out is some(out) { save_sheet(designed, out.path(), options.box.path()) }
   io.with_stdout(print => print(instructions.report(designed, options.top))) catch e {
     fail Failure.write_failed("the output is incomplete: {e.text()}")
   }

@@ -1,5 +1,7 @@
 // These tests run the real main on a simulated machine.
-import server/scenarios { CommandResult, run_command, start_command, write_file }
+import server/scenarios {
+  CommandResult, check_all_or_nothing, read_file, run_command, start_command, write_file,
+}
 
 const box = """
   scale 96 teeth 96 mm  # one millimeter across for each tooth
@@ -32,6 +34,35 @@ test "a request prints its ranking and its steps" with scenarios {
     """
   with_box(() => {
     expect run_command("box 12 looped 25% red --top 1") == CommandResult { stdout: expected }
+  })
+}
+
+test "--out saves the sheet, and the same report is printed" with scenarios {
+  with_box(() => {
+    expect run_command("box 12 red -o a.svg") == run_command("box 12 red")
+    expect (read_file("a.svg") else "").contains(">Layer 1: red pen<")
+  })
+}
+
+test "the list of gears is never overwritten" with scenarios {
+  with_box(() => {
+    out = each("box", "./box")
+    expect run_command("box 12 -o {out}") == refused(2, "--out would overwrite your list of gears")
+    expect read_file("box") == box
+  })
+}
+
+test "a sheet that can't be saved exits with 3" with scenarios {
+  with_box(() => {
+    expect run_command("box 12 -o lost/a.svg")
+      == refused(3, "\"lost/a.svg\": no such file or folder")
+  })
+}
+
+test "whatever fails, the sheet is the old one or the new one" with scenarios {
+  with_box(() => {
+    write_file("a.svg", "old")
+    check_all_or_nothing("box 5 -o a.svg")
   })
 }
 
