@@ -20,6 +20,9 @@ pub data BadWord { word: Text, reason: Text }
 // A request that names no pen gets the first of these that's free.
 const spare_pens = ["crimson", "royalblue", "darkorange", "seagreen", "purple", "teal", "sienna"]
 
+// The color as #rrggbb.
+pub fn Pen.hex(self) -> Text { "#{Int(@color.rgba >> 8).hex(6)}" }
+
 pub fn Request.layer_count(self) -> Positive { max(@pens.size, 1) }
 
 pub fn Request.description(self) -> Text {

@@ -1,21 +1,24 @@
 // The SVG sheet: the whole flower, and below it each layer with its instructions. Its units are
-// millimeters, on a page as wide as A4.
+// millimeters, on a page as wide as A4, which three layers fill.
 import markup
 import ./curve
+import ./diagram
 import ./flower { Flower, Layer, is_substitute }
 import ./instructions
 
 const page_width = 210.0
 const margin = 12.0
-const flower_radius = 68.0
-const flower_middle = 102.0
-const cards_top = 178.0
+const flower_radius = 61.0
+const flower_middle = 92.0
+const cards_top = 159.0
 
 const preview_radius = 18.0
-const least_card_height = 46.0
-const text_left = 56.0
+const diagram_middle = 70.0
+const diagram_radius = 14.5
+const least_card_height = 44.0
+const text_left = 94.0
 const line_height = 4.4
-const line_length = 80  // in characters, allowing for a wide font
+const line_length = 70  // in characters, allowing for a wide font
 
 // A pen that's lighter than this in Oklab gets a gray edge, or it would vanish on the white page.
 const pale_lightness = 0.93
@@ -36,15 +39,13 @@ fn text_at(x: F64, y: F64, style: Style, text: Str) -> Html {
 
 fn ink(layer: Layer, zoom: F64, width: F64) -> Html {
   path = curve.path(layer.rosette, layer.start, zoom)
-  color = layer.pen.color
-  rgb = "#{Int(color.rgba >> 8).hex(6)}"
-  edge: Html = if color.to_oklab().0 > pale_lightness {
+  edge: Html = if layer.pen.color.to_oklab().0 > pale_lightness {
     "<path d='{path}' stroke='#999' stroke-width='{(width * 1.8).to_fixed(2)}'/>"
   } else {
     ""
   }
 
-  "{edge}<path class='ink' d='{path}' stroke='{rgb}' stroke-width='{width.to_fixed(2)}'/>\n"
+  "{edge}<path class='ink' d='{path}' stroke='{layer.pen.hex()}' stroke-width='{width.to_fixed(2)}'/>\n"
 }
 
 // A longer line is drawn finer, so that its laps don't run together.
@@ -95,6 +96,7 @@ fn card(flower: Flower, index: Size) -> (Html, F64) {
   drawing: Html = """
     <path d="M{margin},0 H{page_width - margin}" stroke="#ddd" stroke-width="0.2"/>
     <g transform="translate({margin + preview_radius} {least_card_height / 2.0})">{preview}</g>
+    <g transform="translate({diagram_middle} {least_card_height / 2.0})">{diagram.setup(layer, diagram_radius)}</g>
     {column.lines}
     """
   (drawing, max(least_card_height, column.bottom + 6.0))
