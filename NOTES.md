@@ -35,3 +35,4 @@
   layers is then turned to keep its tips as far as it can from those before it.
 - If there are more such layers than teeth between two tips, the teeth are used again in turn, and a
   layer that would follow another's line exactly says so.
+- A layer says so if its tips aren't the kind asked for, or its opening is more than 5 points off.

@@ -3,6 +3,10 @@ import unicode
 import ./flower { Flower, Layer, Pick, is_substitute }
 import ./rosette { Rosette }
 
+// Holes come in steps, so an opening that's within this many points of the request isn't remarked
+// on.
+const opening_tolerance = 5
+
 // All that's said about one layer. `warnings` say where it differs from what was asked for.
 pub data Card { title: Text, summary: Text, steps: List<Text>, warnings: List<Text> }
 
@@ -36,6 +40,11 @@ fn warnings(flower: Flower, index: Size) -> List<Text> {
 
   if layer.request.tips is some(tips) and tips != layer.rosette.tips() {
     notes.push("You asked for {tips.name} tips, but these are {layer.rosette.tips().name}.")
+  }
+
+  opening = layer.rosette.opening()
+  if layer.request.opening is some(wanted) and (opening - wanted).abs() > opening_tolerance {
+    notes.push("You asked for an opening of {wanted}%, but this one is {opening}%.")
   }
 
   if flower.retraced_by(index) is some(earlier) {

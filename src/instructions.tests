@@ -68,3 +68,9 @@ test "a layer that can't be staggered says so" {
   expect card(flower_for("105 red blue"), 1).warnings
     == ["This retraces layer 1, as there's no free tooth to start from."]
 }
+
+test "an opening that's far from the request is pointed out" {
+  expect card(flower_for("12 looped 5%"), 0).warnings.is_empty()
+  expect card(flower_for("12 looped 6%"), 0).warnings
+    == ["You asked for an opening of 6%, but this one is 0%."]
+}
