@@ -24,8 +24,14 @@ ring 96
 wheel 56 holes 20 12.5
 END
 
-expect_exit 0 "$PROGRAM" box.txt 12 looped 25% red blue
+expect_exit 0 "$PROGRAM" box.txt 12 looped 25% red blue -o flower.svg
 expect_text out 'Set wheel 56 so that hole 2 points at tooth 4'
+expect_text flower.svg 'Set wheel 56 so that hole 2 points at tooth 4'
+
+ln -s box.txt link.svg
+expect_exit 2 "$PROGRAM" box.txt 12 -o link.svg
+expect_text err 'would overwrite your list of gears'
+expect_text box.txt 'ring 96'
 
 expect_exit 0 "$PROGRAM" box.txt 11
 expect_text out 'Substitute: nothing in your box draws 11 petals'

@@ -1,0 +1,25 @@
+#!/bin/sh
+# Runs the built program, $PROGRAM, on far more gears, teeth and layers than any real set has.
+set -eu
+
+# About 300,000 combinations.
+{
+  echo 'scale 100 teeth 100 mm'
+  seq 200 299 | sed 's/^/ring /'
+  seq 100 199 | sed "s/.*/wheel & holes $(seq -s ' ' 16 45)/"
+} > many.txt
+"$PROGRAM" many.txt $(seq 3 42) -o many.svg > out
+[ "$(grep -c '^Layer ' out)" = 40 ]
+[ "$(grep -c "class='card'" many.svg)" = 40 ]
+
+# The most teeth and the longest length.
+cat > huge.txt <<END
+scale 10000 teeth 100000 mm
+ring 10000
+wheel 9999 holes 49994.99 0.01
+wheel 5000 holes 100
+END
+"$PROGRAM" huge.txt 10000 2 $(yes red | head -n 100) -o huge.svg > out
+grep -qF 'roll 9,999 laps' out
+[ "$(grep -c '^Layer ' out)" = 101 ]
+[ "$(tail -n 1 huge.svg)" = '</svg>' ]
