@@ -27,8 +27,8 @@ import ./sheet
 data Options {
   box: cli.File,
   words: List<Text>,
-  out: cli.File?,     // where to save the SVG, which previews and explains each layer
-  top: Positive = 5,  // how many combinations to list for each request
+  out: cli.FileOrDash?,  // where to save the SVG sheet, or - to print only that
+  top: Positive = 5,     // how many combinations to list for each request
 }
 
 Options is cli.Cli { box as "BOX", words as "REQUEST", out as "-o --out FILE" }
@@ -79,13 +79,21 @@ fn save_sheet(designed: Flower, out: Path, box: Path) {
   io.save_or_print(out, add => add(svg)) catch e { fail Failure.write_failed("{e}") }
 }
 
+fn print(text: Str) {
+  io.with_stdout(add => add(text)) catch e {
+    fail Failure.write_failed("the output is incomplete: {e.text()}")
+  }
+}
+
 fn run(options: Options) {
   requests = read_requests(options.words)
   designed = design(read_box(options.box.path(), options.box.text()), requests)
-  if options.out is some(out) { save_sheet(designed, out.path(), options.box.path()) }
-  io.with_stdout(print => print(instructions.report(designed, options.top))) catch e {
-    fail Failure.write_failed("the output is incomplete: {e.text()}")
+  if options.out is some(out) {
+    path = out.path() else return print(sheet.draw(designed))
+    save_sheet(designed, path, options.box.path())
   }
+
+  print(instructions.report(designed, options.top))
 }
 
 // Prints the message on standard error, with any control characters escaped, and returns the code.

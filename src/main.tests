@@ -44,6 +44,13 @@ test "--out saves the sheet, and the same report is printed" with scenarios {
   })
 }
 
+test "--out - prints the sheet and nothing else" with scenarios {
+  with_box(() => {
+    expect run_command("box 12 red -o a.svg").exit_code == 0
+    expect read_file("a.svg") == run_command("box 12 red -o -").stdout
+  })
+}
+
 test "the list of gears is never overwritten" with scenarios {
   with_box(() => {
     out = each("box", "./box")
