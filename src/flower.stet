@@ -32,6 +32,11 @@ pub spec fn is_nearest_in_box(owned: Inventory, rosette: Rosette, petals: Int) -
 }
 
 fn pick(owned: Inventory, request: Request, pinned_ring: Teeth?) -> Pick {
+  claim if fails and request.choice is none {
+    every other: Rosette { not is_in_box(owned, other) }
+  }
+
+  claim if succeeds { result.request == request }
   claim if succeeds {
     is_nearest_in_box(owned, result.rosette(), result.request.petals)
   }
@@ -50,6 +55,19 @@ fn staggered(take layers: List<Layer>) -> List<Layer> {
 }
 
 pub fn design(owned: Inventory, requests: [Request]) -> Flower {
+  // Unless a particular choice is asked for, it only fails if no wheel fits in any ring.
+  claim if fails and requests.all(request => request.choice is none) {
+    every other: Rosette { not is_in_box(owned, other) }
+  }
+
+  claim if succeeds {
+    result.layers.size == requests.sum(request => request.pens.size)
+  }
+
+  claim if succeeds {
+    every layer in result.layers { requests.has(layer.request) }
+  }
+
   claim if succeeds {
     every layer in result.layers {
       is_nearest_in_box(owned, layer.rosette, layer.request.petals)
