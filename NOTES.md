@@ -30,9 +30,10 @@
   center, which only draws a circle, can't be listed.
 - A hole on or beyond its wheel's rim is refused, and so is a ring, wheel or hole that's listed twice.
 - A request that names no pen gets a color that no other layer has, while any of seven is free.
-- When no opening is asked for, the ranking aims for 20%. Combinations that tie keep the box's order.
+- Combinations that tie keep the box's order. Rounded tips are second best to pointed or looped ones.
 - Layers with the same ring and petal count are spread evenly across one petal. Each other set of
   layers is then turned to keep its tips as far as it can from those before it.
 - If there are more such layers than teeth between two tips, the teeth are used again in turn, and a
   layer that would follow another's line exactly says so.
 - A layer says so if its tips aren't the kind asked for, or its opening is more than 5 points off.
+- The sheet's flower is scaled to fill the page, and its caption gives the real width.
