@@ -63,6 +63,5 @@ proof fn no_earlier_closure(pair: Pair, lap: Int) {
     prove lap * divisor == pair.wheel * (turns * x + lap * y)
     prove lap * divisor >= pair.wheel
     prove divisor <= pair.teeth_per_petal()
-    prove lap * pair.teeth_per_petal() >= pair.wheel
   }
 }

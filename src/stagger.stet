@@ -118,6 +118,8 @@ proof fn starts_differ(patterns: [Pattern], i: Size, j: Size, shift: Size) {
   if patterns[i] == current and count <= current.spacing {
     first = patterns[..i].count(other => other == current)
     second = patterns[..j].count(other => other == current)
+
+    // The two layers have different places among those of their pattern.
     prove first < second < count
     spread_differs(first, second, count, current.spacing, shift)
   }
@@ -128,5 +130,7 @@ proof fn spread_differs(first: Size, second: Size, count: Size, spacing: Teeth, 
   claim spread(first, count, spacing, shift) != spread(second, count, spacing, shift)
 
   prove first * spacing + count <= second * spacing
+
+  // So their offsets differ, by less than a petal, and one shift can't bring them together.
   prove 0 <= first * spacing / count < second * spacing / count < spacing
 }
