@@ -15,6 +15,41 @@ pub spec fn is_in_box(owned: Inventory, rosette: Rosette) -> Bool {
     }
 }
 
+// The order that README.md gives, with what matters most first. It's written apart from `misfit`,
+// so that a slip there can't change the rule too.
+pub spec fn fits_better(a: Rosette, b: Rosette, request: Request, pinned_ring: Teeth?) -> Bool {
+  opaque
+
+  a_petals = (a.pair.petals() - request.petals).abs()
+  b_petals = (b.pair.petals() - request.petals).abs()
+  if a_petals != b_petals { return a_petals < b_petals }
+
+  if request.tips is some(wanted) and a.tips() != b.tips() {
+    if a.tips() == wanted or b.tips() == wanted { return a.tips() == wanted }
+    if a.tips() == :rounded or b.tips() == :rounded { return a.tips() == :rounded }
+  }
+
+  a_pens = min(request.pens.size, a.pair.teeth_per_petal())
+  b_pens = min(request.pens.size, b.pair.teeth_per_petal())
+  if a_pens != b_pens { return a_pens > b_pens }
+
+  if request.opening is some(wanted) {
+    a_off = (a.opening() - wanted).abs()
+    b_off = (b.opening() - wanted).abs()
+    if a_off != b_off { return a_off < b_off }
+  }
+
+  if pinned_ring is some(ring) and (a.pair.ring == ring) != (b.pair.ring == ring) {
+    return a.pair.ring == ring
+  }
+
+  a_from_usual = (a.opening() - 20).abs()
+  b_from_usual = (b.opening() - 20).abs()
+  if a_from_usual != b_from_usual { return a_from_usual < b_from_usual }
+
+  a.pair.laps() < b.pair.laps()
+}
+
 fn combinations(owned: Inventory) -> List<Rosette> {
   claim every rosette: Rosette { result.has(rosette) == is_in_box(owned, rosette) }
 
@@ -51,6 +86,16 @@ fn misfit(rosette: Rosette, request: Request, pinned_ring: Teeth?) -> Misfit {
   }
 }
 
+// Of two combinations that come as near to the petals, the better fit has the lesser misfit.
+proof fn misfit_follows_the_order(a: Rosette, b: Rosette, request: Request, pinned_ring: Teeth?) {
+  claim if petals_off(a, request) == petals_off(b, request) {
+    fits_better(a, b, request, pinned_ring)
+      == (misfit(a, request, pinned_ring) < misfit(b, request, pinned_ring))
+  }
+
+  unfold fits_better(a, b, request, pinned_ring)
+}
+
 // Returns the combinations with the nearest petal count, best first. `pinned_ring` is the ring that
 // the layer before left on the paper.
 pub fn rank(owned: Inventory, request: Request, pinned_ring: Teeth?) -> List<Rosette> {
@@ -69,14 +114,25 @@ pub fn rank(owned: Inventory, request: Request, pinned_ring: Teeth?) -> List<Ros
   }
 
   claim every i in 0..result.size {
-    every j in i + 1..result.size {
-      misfit(result[i], request, pinned_ring) <= misfit(result[j], request, pinned_ring)
-    }
+    every j in i + 1..result.size { not fits_better(result[j], result[i], request, pinned_ring) }
   }
 
   all = combinations(owned)
   nearest = all.min_by(rosette => petals_off(rosette, request)) else return []
   var ranked = all.filter(rosette => petals_off(rosette, request) == petals_off(nearest, request))
   ranked.sort_by(rosette => misfit(rosette, request, pinned_ring))
+  prove every listed in ranked { petals_off(listed, request) == petals_off(nearest, request) }
+  prove every i in 0..ranked.size {
+    every j in i + 1..ranked.size {
+      misfit(ranked[i], request, pinned_ring) <= misfit(ranked[j], request, pinned_ring)
+    }
+  }
+
+  prove every i in 0..ranked.size {
+    every j in i + 1..ranked.size { not fits_better(ranked[j], ranked[i], request, pinned_ring) }
+  } by {
+    misfit_follows_the_order(ranked[j], ranked[i], request, pinned_ring)
+  }
+
   ranked
 }
