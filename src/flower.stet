@@ -31,6 +31,24 @@ pub spec fn is_nearest_in_box(owned: Inventory, rosette: Rosette, petals: Int) -
   }
 }
 
+// With the same ring and petal count, two layers that start on one tooth have all the same tips.
+pub spec fn is_alike(a: Layer, b: Layer) -> Bool {
+  a.rosette.pair.ring == b.rosette.pair.ring and a.rosette.pair.petals() == b.rosette.pair.petals()
+}
+
+// Each layer starts on one of the teeth between two of its tips, so that different starts give
+// different tips. It only shares that tooth once the like layers before it have taken every one.
+pub spec fn is_staggered(layers: [Layer]) -> Bool {
+  every j in 0..layers.size {
+    teeth = layers[j].rosette.pair.teeth_per_petal()
+    0 <= layers[j].start < teeth and every i in 0..j {
+      if is_alike(layers[i], layers[j]) and layers[i].start == layers[j].start {
+        layers[..j].count(earlier => is_alike(earlier, layers[j])) >= teeth
+      }
+    }
+  }
+}
+
 fn pick(owned: Inventory, request: Request, pinned_ring: Teeth?) -> Pick {
   claim if fails and request.choice is none {
     every other: Rosette { not is_in_box(owned, other) }
@@ -49,9 +67,36 @@ fn pick(owned: Inventory, request: Request, pinned_ring: Teeth?) -> Pick {
 }
 
 fn staggered(take layers: List<Layer>) -> List<Layer> {
-  starts = stagger.starting_teeth(layers.map(layer => stagger.pattern(layer.rosette.pair)))
+  claim is_staggered(result)
+  claim result.size == (old layers).size
+  claim every i in 0..result.size {
+    result[i] == Layer { ..(old layers)[i], start: result[i].start }
+  }
+
+  patterns = layers.map(layer => stagger.pattern(layer.rosette.pair))
+  starts = stagger.starting_teeth(patterns)
   for index, edit layer in layers { layer.start = starts[index] }
+
+  prove every j in 0..layers.size {
+    layers[..j].count(earlier => is_alike(earlier, layers[j]))
+      == patterns[..j].count_of(patterns[j])
+  } by {
+    counts_agree(layers[..j], patterns[..j], layers[j])
+  }
+
   layers
+}
+
+// Layers are alike exactly when they have the same pattern.
+proof fn counts_agree(layers: [Layer], patterns: [stagger.Pattern], layer: Layer) {
+  require patterns.size == layers.size
+  require every i in 0..layers.size { patterns[i] == stagger.pattern(layers[i].rosette.pair) }
+  claim layers.count(other => is_alike(other, layer))
+    == patterns.count_of(stagger.pattern(layer.rosette.pair))
+
+  if layers.size > 0 {
+    counts_agree(layers[..layers.size - 1], patterns[..layers.size - 1], layer)
+  }
 }
 
 pub fn design(owned: Inventory, requests: [Request]) -> Flower {
@@ -82,6 +127,8 @@ pub fn design(owned: Inventory, requests: [Request]) -> Flower {
       }
     }
   }
+
+  claim if succeeds { is_staggered(result.layers) }
 
   var picks = List<Pick>(), layers = List<Layer>()
   for request in requests {

@@ -67,11 +67,11 @@ pub fn starting_teeth(patterns: [Pattern]) -> List<Int> {
   claim result.size == patterns.size
   claim every i in 0..patterns.size { 0 <= result[i] < patterns[i].spacing }
 
-  // Layers of one pattern only share a start if there are more of them than starts.
+  // A start is only used again once the earlier layers of that pattern have taken every one.
   claim every j in 0..patterns.size {
     every i in 0..j {
       if patterns[i] == patterns[j] and result[i] == result[j] {
-        patterns.count_of(patterns[j]) > patterns[j].spacing
+        patterns[..j].count_of(patterns[j]) >= patterns[j].spacing
       }
     }
   }
@@ -91,7 +91,7 @@ pub fn starting_teeth(patterns: [Pattern]) -> List<Int> {
   prove every j in 0..patterns.size {
     every i in 0..j {
       if patterns[i] == patterns[j] and starts[i] == starts[j] {
-        patterns.count_of(patterns[j]) > patterns[j].spacing
+        patterns[..j].count_of(patterns[j]) >= patterns[j].spacing
       }
     }
   } by {
@@ -109,16 +109,16 @@ fn start_at(patterns: [Pattern], index: Size, shift: Size) -> Int {
 
 proof fn starts_differ(patterns: [Pattern], i: Size, j: Size, shift: Size) {
   require i < j < patterns.size
-  claim if patterns[i] == patterns[j] and patterns.count_of(patterns[j]) <= patterns[j].spacing {
+  claim if patterns[i] == patterns[j]
+      and patterns[..j].count_of(patterns[j]) < patterns[j].spacing {
     start_at(patterns, i, shift) != start_at(patterns, j, shift)
   }
 
   current = patterns[j]
   count = patterns.count(other => other == current)
-  if patterns[i] == current and count <= current.spacing {
-    first = patterns[..i].count(other => other == current)
-    second = patterns[..j].count(other => other == current)
-
+  first = patterns[..i].count(other => other == current)
+  second = patterns[..j].count(other => other == current)
+  if patterns[i] == current and second < current.spacing {
     // The two layers have different places among those of their pattern.
     prove first < second < count
     spread_differs(first, second, count, current.spacing, shift)
@@ -126,11 +126,13 @@ proof fn starts_differ(patterns: [Pattern], i: Size, j: Size, shift: Size) {
 }
 
 proof fn spread_differs(first: Size, second: Size, count: Size, spacing: Teeth, shift: Size) {
-  require first < second < count <= spacing
+  require first < second < count, second < spacing
   claim spread(first, count, spacing, shift) != spread(second, count, spacing, shift)
 
-  prove first * spacing + count <= second * spacing
+  if count <= spacing {
+    prove first * spacing + count <= second * spacing
 
-  // So their offsets differ, by less than a petal, and one shift can't bring them together.
-  prove 0 <= first * spacing / count < second * spacing / count < spacing
+    // So their offsets differ, by less than a petal, and one shift can't bring them together.
+    prove 0 <= first * spacing / count < second * spacing / count < spacing
+  }
 }

@@ -44,3 +44,56 @@ test "the gap is the least of those between every two tips" (
 
   expect (tip_gap(pattern(a), a_start, pattern(b), b_start) - least).abs() < 1e-9
 }
+
+// These have from 1 to 24 starts, and are few enough that a list of them repeats some.
+const patterns_tried = [(96, 56), (96, 46), (96, 24), (96, 36), (105, 52), (105, 63), (144, 84)]
+
+type PatternTried = Size where it < 7
+type Mix = List<PatternTried> where it.size <= 12
+
+fn patterns_in(mix: Mix) -> List<Pattern> {
+  mix.map(at => pattern(Pair { ring: patterns_tried[at].0, wheel: patterns_tried[at].1 }))
+}
+
+test "like layers are spread as evenly as whole teeth allow" (mix: Mix) {
+  patterns = patterns_in(mix)
+  teeth = starting_teeth(patterns)
+  for current in patterns {
+    var alike = List<Int>()
+    for at, other in patterns {
+      if other == current { alike.push(teeth[at]) }
+    }
+
+    // Around one petal, the gaps differ by at most a tooth, and each tooth is used about as often.
+    alike.sort()
+    ring = alike + [alike[0] + current.spacing]
+    gaps = List.filled_by(alike.size, at => ring[at + 1] - ring[at])
+    expect gaps.all(gap => gaps.all(other => gap - other <= 1))
+    times = List.filled_by(current.spacing, tooth => alike.count(start => start == tooth))
+    expect times.all(count => times.all(other => count - other <= 1))
+  }
+}
+
+test "no turn of a later set would keep its tips further from those before it" (mix: Mix) {
+  patterns = patterns_in(mix)
+  teeth = starting_teeth(patterns)
+  for first, current in patterns {
+    earlier = patterns[..first]
+    if earlier.has(current) { continue }
+
+    gaps = List.filled_by(current.spacing, turn => {
+      var least = 1.0
+      for i, own in patterns {
+        for j, other in patterns {
+          if own == current and earlier.has(other) {
+            least = min(least, tip_gap(own, teeth[i] + turn, other, teeth[j]))
+          }
+        }
+      }
+
+      least
+    })
+
+    expect gaps.all(gap => gap <= gaps[0])
+  }
+}
