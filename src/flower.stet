@@ -1,7 +1,7 @@
 // Turns the requests into a flower: a combination for each, and a staggered layer for each pen.
 import ./gears { Teeth }
 import ./inventory { Inventory }
-import ./ranking { is_in_box, rank }
+import ./ranking { fits_better, is_in_box, is_ranking, rank }
 import ./request { Pen, Request }
 import ./rosette { Rosette }
 import ./stagger
@@ -31,6 +31,34 @@ pub spec fn is_nearest_in_box(owned: Inventory, rosette: Rosette, petals: Int) -
   }
 }
 
+// The pick holds the request's ranking, and draws the choice that was asked for, or else the first.
+pub spec fn is_pick_for(
+  picked: Pick,
+  owned: Inventory,
+  request: Request,
+  pinned_ring: Teeth?,
+) -> Bool {
+  picked.request == request
+    and is_ranking(picked.ranked, owned, request, pinned_ring)
+    and picked.chosen + 1 == (request.choice else 1)
+}
+
+pub spec fn is_best_in_box(
+  owned: Inventory,
+  rosette: Rosette,
+  request: Request,
+  pinned_ring: Teeth?,
+) -> Bool {
+  every other: Rosette {
+    if is_in_box(owned, other) { not fits_better(other, rosette, request, pinned_ring) }
+  }
+}
+
+// The ring that's on the paper when the request at `index` is reached.
+pub spec fn ring_before(picks: [Pick], index: Int) -> Teeth? {
+  if 0 < index <= picks.size { picks[index - 1].rosette().pair.ring } else { none }
+}
+
 // With the same ring and petal count, two layers that start on one tooth have all the same tips.
 pub spec fn is_alike(a: Layer, b: Layer) -> Bool {
   a.rosette.pair.ring == b.rosette.pair.ring and a.rosette.pair.petals() == b.rosette.pair.petals()
@@ -54,7 +82,12 @@ fn pick(owned: Inventory, request: Request, pinned_ring: Teeth?) -> Pick {
     every other: Rosette { not is_in_box(owned, other) }
   }
 
-  claim if succeeds { result.request == request }
+  claim fails == ((request.choice else 1) > rank(owned, request, pinned_ring).size)
+  claim if succeeds { is_pick_for(result, owned, request, pinned_ring) }
+  claim if succeeds and request.choice is none {
+    is_best_in_box(owned, result.rosette(), request, pinned_ring)
+  }
+
   claim if succeeds {
     is_nearest_in_box(owned, result.rosette(), result.request.petals)
   }
@@ -103,6 +136,21 @@ pub fn design(owned: Inventory, requests: [Request]) -> Flower {
   // Unless a particular choice is asked for, it only fails if no wheel fits in any ring.
   claim if fails and requests.all(request => request.choice is none) {
     every other: Rosette { not is_in_box(owned, other) }
+  }
+
+  claim if succeeds {
+    result.picks.size == requests.size and every i, request in requests {
+      is_pick_for(result.picks[i], owned, request, ring_before(result.picks, i))
+    }
+  }
+
+  // Unless she asked for another choice, she owns nothing that would have suited her better.
+  claim if succeeds {
+    every i, picked in result.picks {
+      if picked.request.choice is none {
+        is_best_in_box(owned, picked.rosette(), picked.request, ring_before(result.picks, i))
+      }
+    }
   }
 
   claim if succeeds {

@@ -50,6 +50,32 @@ pub spec fn fits_better(a: Rosette, b: Rosette, request: Request, pinned_ring: T
   a.pair.laps() < b.pair.laps()
 }
 
+// What's listed is in the box, and nothing there comes nearer to the requested petals. Whatever
+// comes as near is listed too, and none is above one that fits better.
+pub spec fn is_ranking(
+  ranked: [Rosette],
+  owned: Inventory,
+  request: Request,
+  pinned_ring: Teeth?,
+) -> Bool {
+  is_owned = every listed in ranked { is_in_box(owned, listed) }
+  is_complete = every other: Rosette {
+    if is_in_box(owned, other) {
+      not ranked.is_empty() and every listed in ranked {
+        off = (listed.pair.petals() - request.petals).abs()
+        other_off = (other.pair.petals() - request.petals).abs()
+        off < other_off or (off == other_off and ranked.has(other))
+      }
+    }
+  }
+
+  is_in_order = every i in 0..ranked.size {
+    every j in i + 1..ranked.size { not fits_better(ranked[j], ranked[i], request, pinned_ring) }
+  }
+
+  is_owned and is_complete and is_in_order
+}
+
 fn combinations(owned: Inventory) -> List<Rosette> {
   claim every rosette: Rosette { result.has(rosette) == is_in_box(owned, rosette) }
 
@@ -99,23 +125,7 @@ proof fn misfit_follows_the_order(a: Rosette, b: Rosette, request: Request, pinn
 // Returns the combinations with the nearest petal count, best first. `pinned_ring` is the ring that
 // the layer before left on the paper.
 pub fn rank(owned: Inventory, request: Request, pinned_ring: Teeth?) -> List<Rosette> {
-  claim every listed in result { is_in_box(owned, listed) }
-
-  // Nothing in the box comes nearer to the requested petals than what's listed, and whatever comes
-  // as near is listed too.
-  claim every other: Rosette {
-    if is_in_box(owned, other) {
-      not result.is_empty() and every listed in result {
-        off = (listed.pair.petals() - request.petals).abs()
-        other_off = (other.pair.petals() - request.petals).abs()
-        off < other_off or (off == other_off and result.has(other))
-      }
-    }
-  }
-
-  claim every i in 0..result.size {
-    every j in i + 1..result.size { not fits_better(result[j], result[i], request, pinned_ring) }
-  }
+  claim is_ranking(result, owned, request, pinned_ring)
 
   all = combinations(owned)
   nearest = all.min_by(rosette => petals_off(rosette, request)) else return []
