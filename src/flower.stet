@@ -59,6 +59,14 @@ pub spec fn ring_before(picks: [Pick], index: Int) -> Teeth? {
   if 0 < index <= picks.size { picks[index - 1].rosette().pair.ring } else { none }
 }
 
+// What a layer draws, and for which request: all of it but its start.
+pub spec fn Layer.job(self) -> (Request, Rosette, Pen) { (@request, @rosette, @pen) }
+
+// The picked combination, once for each of the request's pens.
+pub spec fn Pick.jobs(self) -> [(Request, Rosette, Pen)] {
+  @request.pens.map(pen => (@request, @rosette(), pen))
+}
+
 // With the same ring and petal count, two layers that start on one tooth have all the same tips.
 pub spec fn is_alike(a: Layer, b: Layer) -> Bool {
   a.rosette.pair.ring == b.rosette.pair.ring and a.rosette.pair.petals() == b.rosette.pair.petals()
@@ -99,8 +107,18 @@ fn pick(owned: Inventory, request: Request, pinned_ring: Teeth?) -> Pick {
   Pick { request, ranked, chosen: choice - 1 }
 }
 
+fn Pick.unstaggered_layers(self) -> List<Layer> {
+  claim result.map(layer => layer.job()) == @jobs()
+  claim result.map(layer => layer.pen) == @request.pens
+
+  request = Frozen.of(@request)
+  @request.pens.map(pen => Layer { request, rosette: @rosette(), pen, start: 0 })
+}
+
 fn staggered(take layers: List<Layer>) -> List<Layer> {
   claim is_staggered(result)
+  claim result.map(layer => layer.job()) == (old layers).map(layer => layer.job())
+  claim result.map(layer => layer.pen) == (old layers).map(layer => layer.pen)
   claim result.size == (old layers).size
   claim every i in 0..result.size {
     result[i] == Layer { ..(old layers)[i], start: result[i].start }
@@ -138,6 +156,11 @@ pub fn design(owned: Inventory, requests: [Request]) -> Flower {
     every other: Rosette { not is_in_box(owned, other) }
   }
 
+  // It only ever fails for a choice that's beyond the end of its ranking.
+  claim if fails {
+    any request in requests { (request.choice else 1) > rank(owned, request, none).size }
+  }
+
   claim if succeeds {
     result.picks.size == requests.size and every i, request in requests {
       is_pick_for(result.picks[i], owned, request, ring_before(result.picks, i))
@@ -151,6 +174,15 @@ pub fn design(owned: Inventory, requests: [Request]) -> Flower {
         is_best_in_box(owned, picked.rosette(), picked.request, ring_before(result.picks, i))
       }
     }
+  }
+
+  // There's a layer for each pen, in the order asked, and it draws its own request's pick.
+  claim if succeeds {
+    result.layers.map(layer => layer.pen) == requests.flat_map(request => request.pens)
+  }
+
+  claim if succeeds {
+    result.layers.map(layer => layer.job()) == result.picks.flat_map(picked => picked.jobs())
   }
 
   claim if succeeds {
@@ -179,13 +211,12 @@ pub fn design(owned: Inventory, requests: [Request]) -> Flower {
   claim if succeeds { is_staggered(result.layers) }
 
   var picks = List<Pick>(), layers = List<Layer>()
-  for request in requests {
-    picked = pick(owned, request, picks.last().map(previous => previous.rosette().pair.ring))
-    shared = Frozen.of(picked.request)
-    for pen in request.pens {
-      layers.push(Layer { request: shared, rosette: picked.rosette(), pen, start: 0 })
-    }
+  for index, request in requests {
+    invariant layers.map(layer => layer.pen) == requests[..index].flat_map(done => done.pens)
+    invariant layers.map(layer => layer.job()) == picks.flat_map(done => done.jobs())
 
+    picked = pick(owned, request, picks.last().map(previous => previous.rosette().pair.ring))
+    layers.append(picked.unstaggered_layers())
     picks.push(picked)
   }
 

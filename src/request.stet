@@ -81,9 +81,13 @@ fn lend_pens(edit requests: List<Request>) {
   }
 }
 
-// Each plain number begins a request, and the words after it describe that request. Every request
-// in the result has a pen.
+// Each plain number begins a request, and the words after it describe that request.
 pub fn parse(text: Str) -> List<Request> {
+  // A request without a pen would be ranked, but never drawn.
+  claim if succeeds {
+    every request in result { not request.pens.is_empty() }
+  }
+
   var requests = List<Request>()
   for word in text.replace(",", " ").words() {
     if word.to_int() is some(number) {
