@@ -1,6 +1,7 @@
 // The words that tell the teacher how to draw a flower. The terminal and the picture share them.
 import unicode
 import ./flower { Flower, Layer, Pick, is_substitute }
+import ./request { Positive, Request }
 import ./rosette { Rosette }
 
 // Holes come in steps, so an opening that's within this many points of the request isn't remarked
@@ -55,6 +56,10 @@ fn warnings(flower: Flower, index: Size) -> List<Text> {
 }
 
 pub fn card(flower: Flower, index: Size) -> Card {
+  require index < flower.layers.size
+  claim result.warnings.any(warning => warning.starts_with("Substitute:"))
+    == is_substitute(flower.layers[index].rosette, flower.layers[index].request)
+
   layer = flower.layers[index]
   rosette = layer.rosette
   laps = rosette.pair.laps().with_noun("lap", "laps")
@@ -79,6 +84,10 @@ fn Card.text(self) -> Text {
 }
 
 fn ranking_row(pick: Pick, index: Size) -> List<Text> {
+  require index < pick.ranked.size
+  claim shows(result, pick.ranked[index], pick.request)
+  claim is_marked(result) == (index == pick.chosen)
+
   rosette = pick.ranked[index]
   [
     if index == pick.chosen { "> {index + 1}" } else { "{index + 1}" },
@@ -94,21 +103,45 @@ fn ranking_row(pick: Pick, index: Size) -> List<Text> {
   ]
 }
 
+spec fn is_marked(row: [Text]) -> Bool { row.first() is some(cell) and cell.starts_with(">") }
+
+// The row gives this combination's gears and counts, and says whether it's a substitute.
+spec fn shows(row: [Text], rosette: Rosette, request: Request) -> Bool {
+  row.size == 10
+    and row[1] == "{rosette.pair.ring}"
+    and row[2] == "{rosette.pair.wheel}"
+    and row[3] == "{rosette.hole.number}"
+    and row[4] == "{rosette.pair.petals()}"
+    and row[5] == "{rosette.pair.laps()}"
+    and (row[9] == "substitute") == (rosette.pair.petals() != request.petals)
+}
+
 // Lists the best `top` combinations, and the chosen one wherever it's ranked.
-fn ranking_text(pick: Pick, top: Int) -> Text {
+fn ranking_rows(pick: Pick, top: Positive) -> List<List<Text>> {
+  claim result.size == min(top, pick.ranked.size) + Int(pick.chosen >= top)
+  claim every i in 0..min(top, pick.ranked.size) { shows(result[i], pick.ranked[i], pick.request) }
+
+  // One row is marked, and it's the combination that's drawn.
+  claim every i, row in result { is_marked(row) == (i == min(pick.chosen, top)) }
+  claim shows(result[min(pick.chosen, top)], pick.rosette(), pick.request)
+
+  var rows = List.filled_by(min(top, pick.ranked.size), index => ranking_row(pick, index))
+  if pick.chosen >= top { rows.push(ranking_row(pick, pick.chosen)) }
+  rows
+}
+
+fn ranking_text(pick: Pick, top: Positive) -> Text {
   var rows: List<List<Text>> = [
     ["choice", "ring", "wheel", "hole", "petals", "laps", "opening", "width", "tips"],
   ]
-  for index in 0..pick.ranked.size {
-    if index < top or index == pick.chosen { rows.push(ranking_row(pick, index)) }
-  }
+  rows.append(ranking_rows(pick, top))
 
   choices = pick.ranked.size.with_noun("choice", "choices")
   "{pick.request.description()} ({choices})\n{unicode.format_table(rows, [unicode.Align.right; 8])}"
 }
 
 // The ranking for each request, and then the steps for each pen.
-pub fn report(flower: Flower, top: Int) -> Text {
+pub fn report(flower: Flower, top: Positive) -> Text {
   var sections = flower.picks.map(pick => ranking_text(pick, top))
   for index in 0..flower.layers.size { sections.push(card(flower, index).text()) }
   sections.join("\n")
