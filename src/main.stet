@@ -10,6 +10,16 @@ import ./inventory { Inventory }
 import ./request { Positive, Request }
 import ./sheet
 
+// The list of gears is never overwritten. The program has one way to change a file, and only uses
+// it on a path that it has found not to be the one that it read.
+claim never uses files except [io.read_text, io.is_same_file, io.save_or_print]
+
+claim before io.save_or_print(target, _) {
+  every io.read_text(box, _) returned _ {
+    target is some(out) and io.is_same_file(out, box) returned false
+  }
+}
+
 // Chooses rings, wheels and pen holes from your box to draw a layered flower.
 //
 // BOX is a text file that lists your gears, in lines like these:
@@ -86,6 +96,14 @@ fn print(text: Str) {
 }
 
 fn run(options: Options) {
+  // What's printed and drawn is the design for the box and the requests that were read.
+  claim before flower.design(owned, asked) {
+    inventory.parse returned owned and request.parse returned asked
+  }
+
+  claim before instructions.report(shown, _) { flower.design returned shown }
+  claim before sheet.draw(shown) { flower.design returned shown }
+
   requests = read_requests(options.words)
   designed = design(read_box(options.box.path(), options.box.text()), requests)
   if options.out is some(out) {

@@ -28,10 +28,15 @@ expect_exit 0 "$PROGRAM" box.txt 12 looped 25% red blue -o flower.svg
 expect_text out 'Set wheel 56 so that hole 2 points at tooth 4'
 expect_text flower.svg 'Set wheel 56 so that hole 2 points at tooth 4'
 
+cp box.txt original.txt
 ln -s box.txt link.svg
-expect_exit 2 "$PROGRAM" box.txt 12 -o link.svg
-expect_text err 'would overwrite your list of gears'
-expect_text box.txt 'ring 96'
+ln box.txt hard.svg
+for names in 'box.txt link.svg' 'link.svg box.txt' 'box.txt hard.svg'; do
+  set -- $names
+  expect_exit 2 "$PROGRAM" "$1" 12 -o "$2"
+  expect_text err 'would overwrite your list of gears'
+  cmp box.txt original.txt
+done
 
 expect_exit 0 "$PROGRAM" box.txt 11
 expect_text out 'Substitute: nothing in your box draws 11 petals'
