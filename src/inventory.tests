@@ -1,3 +1,5 @@
+import ./boxes { SampleBox }
+
 const sample: [u8] = embed "../examples/box.txt"
 
 // The mistake in a file whose first line is a scale of one millimeter across for each tooth.
@@ -21,6 +23,19 @@ test "a box is read in any order, with comments and numbered holes" {
     rings: [96],
     wheels: [Wheel { teeth: 40, holes }],
   }
+}
+
+test "what's read is just what was listed" (box: SampleBox) {
+  expect parse(boxes.listing(box.contents())) == box.contents()
+}
+
+test "a hole has to be inside its wheel, at any scale" (box: SampleBox) {
+  scale = box.contents().scale
+  teeth = box.wheels[0].teeth
+  rim = (teeth * scale.diameter.units).ceil_div(2 * scale.teeth)  // in hundredths, rounded up
+  start = "scale {scale.teeth} teeth {scale.diameter} mm\nwheel {teeth} holes"
+  expect parse("{start} {Hundredths.units(rim - 1)}").wheels.size == 1
+  expect parse("{start} {Hundredths.units(rim)}") fails Mistake { line: some(2), .. }
 }
 
 test "the sample box is read" {

@@ -5,7 +5,7 @@ import math { tau }
 pub data Setup { ring: Int, wheel: Int, ring_radius: F64, hole_radius: F64, start: Int, laps: Int }
 
 // Where the pen is once the wheel has rolled clockwise over this many teeth without slipping.
-fn Setup.pen(self, rolled: F64) -> (F64, F64) {
+pub fn Setup.pen(self, rolled: F64) -> (F64, F64) {
   contact = tau * (F64(@start) + rolled) / F64(@ring)
   center = @ring_radius * F64(@ring - @wheel) / F64(@ring)
 

@@ -1,5 +1,6 @@
+import ./boxes { SampleBox }
 import ./flower { design }
-import ./inventory
+import ./inventory { Inventory }
 import ./request
 import ./rolling { Setup }
 
@@ -50,29 +51,82 @@ fn inks(svg: Str) -> List<Text> {
   svg.split_text("<path class='ink' d='").list()[1..].map(rest => Text(rest.cut('\'').0))
 }
 
+fn ink_colors(svg: Str) -> List<Text> {
+  svg.split_text("<path class='ink'").list()[1..].map(rest => {
+    Text((rest.cut_text("stroke='").1 else panic("ink has a color")).cut('\'').0)
+  })
+}
+
 // Sets up the model from a card's words alone, in millimeters.
-fn follow(card: Str) -> Setup {
+fn follow(card: Str, owned: Inventory) -> Setup {
   steps = card.cut_text(">1.<").1 else panic("the card has steps")
   ring = number_after(steps, " ring ")
   teeth = number_after(steps, "Set wheel ")
-  owned = inventory.parse(sample.utf8_lossy())
   wheel = owned.wheels.first_where(it => it.teeth == teeth) else panic("the wheel is in the box")
   hole = wheel.holes.first_where(it => it.number == number_after(steps, "pen in hole "))
     else panic("the wheel has that hole")
   Setup {
     ring,
     wheel: teeth,
-    ring_radius: F64(ring) / 2.0,  // The sample's gears are a millimeter across for each tooth.
+    ring_radius: boxes.radius(owned.scale, ring),
     hole_radius: F64(hole.distance.units) / 100.0,
     start: number_after(steps, "points at tooth "),
     laps: number_after(steps, ", roll "),
   }
 }
 
-fn reach(setup: Setup) -> F64 { F64(setup.ring - setup.wheel) / 2.0 + setup.hole_radius }
+fn reach(setup: Setup) -> F64 { setup.pen(0.0).0.hypot(setup.pen(0.0).1) }
 
 fn zoomed(setup: Setup, zoom: F64) -> Setup {
   Setup { ..setup, ring_radius: setup.ring_radius * zoom, hole_radius: setup.hole_radius * zoom }
+}
+
+fn distance(a: (F64, F64), b: (F64, F64)) -> F64 { (a.0 - b.0).hypot(a.1 - b.1) }
+
+// The diagram's wheel has the right teeth and size, and it and the pen are where the line begins.
+fn check_diagram(card: Str, setup: Setup) {
+  drawn = zoomed(setup, diagram_radius / setup.ring_radius)
+  dots = card.split_text("<circle cx='").list()[1..].map(rest => {
+    [x, _, y, ..] = rest.split('\'').list() else panic("a dot has two coordinates")
+    (x.to_float() else panic("x is a number"), y.to_float() else panic("y is a number"))
+  })
+
+  center = Setup { ..drawn, hole_radius: 0.0 }.pen(0.0)
+  expect dots.size == 2
+  expect distance(dots[0], center) < 0.01 and distance(dots[1], drawn.pen(0.0)) < 0.01
+
+  edge = card.cut_text(`class="wheel" d="`).1 else panic("the diagram has a wheel")
+  corners = rolling.points(edge.cut('"').0)
+  var total = 0.0
+  for corner in corners { total += distance(corner, center) }
+  wheel_radius = diagram_radius * F64(setup.wheel) / F64(setup.ring)
+  expect corners.size == 2 * setup.wheel
+  expect (total / F64(corners.size) - wheel_radius).abs() < 0.01
+}
+
+// Follows the cards of a sheet with red, blue and green layers, and compares all that it shows.
+fn check_by_following(svg: Str, owned: Inventory) {
+  parts = svg.split_text("<g class='card'").map(part => Text(part))
+  setups = parts[1..].map(card => follow(card, owned))
+  expect setups.size == 3 and inks(parts[0]).size == 3
+
+  widest = setups.max_by(setup => reach(setup)) else panic("there are layers")
+  expect (F64(number_after(parts[0], "layers · ")) - 2.0 * reach(widest)).abs() < 0.5001
+
+  pens = [("red", "#ff0000"), ("blue", "#0000ff"), ("green", "#008000")]
+  for index, setup in setups {
+    card = parts[index + 1]
+    in_flower = zoomed(setup, flower_radius / reach(widest))
+    expect in_flower.largest_error(inks(parts[0])[index]) < 0.03
+    alone = zoomed(setup, preview_radius / reach(setup))
+    expect alone.largest_error(inks(card)[0]) < 0.03
+    expect (F64(number_after(card, "% opening, ")) - 2.0 * reach(setup)).abs() < 0.5001
+    check_diagram(card, setup)
+
+    (name, color) = pens[index]
+    expect card.contains(">Layer {index + 1}: {name} pen<")
+    expect ink_colors(card) == [color] and ink_colors(parts[0])[index] == color
+  }
 }
 
 type FewPetals = Int where 1 <= it <= 40
@@ -83,17 +137,19 @@ test "following each card draws its preview, and its layer of the flower" (
   second: FewPetals,
   opening: Opening,
 ) {
-  parts = sheet_for("{first} {opening}% red blue {second} looped green")
-    .split_text("<g class='card'")
-    .map(part => Text(part))
-  setups = parts[1..].map(card => follow(card))
-  expect setups.size == 3
+  svg = sheet_for("{first} {opening}% red blue {second} looped green")
+  check_by_following(svg, inventory.parse(sample.utf8_lossy()))
+}
 
-  widest = setups.max_by(setup => reach(setup)) else panic("there are layers")
-  for index, setup in setups {
-    in_flower = zoomed(setup, flower_radius / reach(widest))
-    expect in_flower.largest_error(inks(parts[0])[index]) < 0.03
-    alone = zoomed(setup, preview_radius / reach(setup))
-    expect alone.largest_error(inks(parts[index + 1])[0]) < 0.03
-  }
+// In the sample box a tooth is one millimeter of diameter, which would hide a slip in the scale.
+test "following each card draws its pictures, in any box at any scale" (
+  box: SampleBox,
+  first: FewPetals,
+  second: FewPetals,
+  opening: Opening,
+) {
+  owned = box.contents()
+  if not owned.rings.any(ring => owned.wheels.any(wheel => wheel.teeth < ring)) { return }
+  requests = request.parse("{first} {opening}% red blue {second} looped green")
+  check_by_following(draw(design(inventory.parse(boxes.listing(owned)), requests)), owned)
 }
