@@ -2,6 +2,8 @@
 import server/scenarios {
   CommandResult, check_all_or_nothing, read_file, run_command, start_command, write_file,
 }
+import ./boxes { SampleBox }
+import ./plain { Wish }
 
 const box = """
   scale 96 teeth 96 mm  # one millimeter across for each tooth
@@ -35,6 +37,41 @@ test "a request prints its ranking and its steps" with scenarios {
   with_box(() => {
     expect run_command("box 12 looped 25% red --top 1") == CommandResult { stdout: expected }
   })
+}
+
+type Wishes = List<Wish> where 1 <= it.size <= 4
+type Top = Int where 1 <= it <= 40
+
+test "the report agrees with a plain version, and the sheet has the same steps" (
+  sample: SampleBox,
+  wishes: Wishes,
+  top: Top,
+) with scenarios {
+  with_box(() => {
+    write_file("box", boxes.listing(sample.contents()))
+    ran = run_command("box {plain.command_words(wishes)} --top {top} -o a.svg")
+    if plain.report(sample.contents(), wishes, top, plain.starts_in(ran.stdout)) is some(lines) {
+      expect ran.exit_code == 0 and plain.outline(ran.stdout) == lines
+      expect card_words(read_file("a.svg") else "") == step_words(ran.stdout)
+    } else {
+      expect ran.exit_code == 1 and ran.stdout == "" and read_file("a.svg") is none
+    }
+  })
+}
+
+// The words beside the pictures on a sheet's cards.
+fn card_words(svg: Str) -> List<Text> {
+  cards = svg.cut_text("class='card'").1 else ""
+  cards.split_text(`<text x="`).list()[1..].flat_map(element => {
+    text = (element.cut('>').1 else "").cut('<').0.replace("&#39;", "'")
+    text.words().map(word => Text(word))
+  })
+}
+
+// The words that follow the rankings in a report, without the marks before its warnings.
+fn step_words(printed: Str) -> List<Text> {
+  steps = printed[printed.find_bytes("Layer 1:") else 0..]
+  steps.words().filter(word => word != "!").map(word => Text(word))
 }
 
 test "--out saves the sheet, and the same report is printed" with scenarios {

@@ -1,0 +1,195 @@
+// A slow, plain version of the report, written from README.md and NOTES.md. Of the program's own
+// code it only calls `Rosette.tips`, which rosette.tests compares with a rolling wheel.
+import ./gears { Pair }
+import ./inventory { Hole, Inventory }
+import ./rosette { Percent, Rosette, Tips }
+
+pub type Petals = Int where 1 <= it <= 60
+pub type Choice = Int where 1 <= it <= 3
+pub type PenCount = Int where 1 <= it <= 4
+
+pub data Wish { petals: Petals, tips: Tips?, opening: Percent?, choice: Choice?, pens: PenCount }
+
+data Combination {
+  ring: Int,
+  wheel: Int,
+  hole: Hole,
+  petals: Int,
+  laps: Int,
+  opening: Int,
+  tips: Tips,
+}
+
+// A combination that's been drawn, and the ring's teeth at which it has its tips.
+data Drawn { used: Combination, tip_teeth: Set<Int> }
+
+// Each layer of a flower has the next color.
+fn pen(layer: Int) -> Text { "#{(layer + 1).zero_pad(3)}" }
+
+pub fn command_words(wishes: [Wish]) -> Text {
+  var words = List<Text>(), layers = 0
+  for wish in wishes {
+    words.push("{wish.petals}")
+    if wish.tips is some(tips) { words.push(tips.name) }
+    if wish.opening is some(opening) { words.push("{opening}%") }
+    if wish.choice is some(choice) { words.push("choice={choice}") }
+    for at in 0..wish.pens { words.push(pen(layers + at)) }
+    layers += wish.pens
+  }
+
+  words.join(" ")
+}
+
+// Everything that she could draw, in the box's order.
+fn combinations(owned: Inventory) -> List<Combination> {
+  var all = List<Combination>()
+  for ring in owned.rings {
+    for wheel in owned.wheels.filter(it => it.teeth < ring) {
+      var laps = 1
+      while laps * ring % wheel.teeth != 0 { laps += 1 }
+      for hole in wheel.holes {
+        // Both are in the same unit, which makes them whole. A half rounds up.
+        orbit = (ring - wheel.teeth) * owned.scale.diameter.units
+        arm = hole.distance.units * 2 * owned.scale.teeth
+        var opening = 0
+        while (2 * opening + 1) * (orbit + arm) <= 200 * (orbit - arm).abs() { opening += 1 }
+
+        tips = Rosette { pair: Pair { ring, wheel: wheel.teeth }, hole, scale: owned.scale }.tips()
+        petals = laps * ring / wheel.teeth
+        all.push(Combination { ring, wheel: wheel.teeth, hole, petals, laps, opening, tips })
+      }
+    }
+  }
+
+  all
+}
+
+// Sorts are stable, so the last one matters most, and ties keep the box's order.
+fn ranking(all: [Combination], wish: Wish, ring_on_paper: Int?) -> List<Combination> {
+  off = all.map(it => (it.petals - wish.petals).abs()).min() else return []
+  var ranked = all.filter(it => (it.petals - wish.petals).abs() == off)
+  ranked.sort_by(it => it.laps)
+  ranked.sort_by(it => (it.opening - 20).abs())
+  if ring_on_paper is some(ring) { ranked.sort_by(it => it.ring != ring) }
+  if wish.opening is some(opening) { ranked.sort_by(it => (it.opening - opening).abs()) }
+  ranked.sort_by(it => -min(it.ring / it.petals, wish.pens))
+  if wish.tips is some(tips) { ranked.sort_by(it => (it.tips != tips, it.tips != :rounded)) }
+  ranked
+}
+
+fn ranking_lines(ranked: [Combination], wish: Wish, top: Int) -> List<Text> {
+  var title = wish.petals.with_noun("petal", "petals")
+  if wish.tips is some(tips) { title.add(", {tips.name} tips") }
+  if wish.opening is some(opening) { title.add(", {opening}% opening") }
+  var lines: List<Text> = [
+    "{title} ({ranked.size.with_noun("choice", "choices")})",
+    "choice ring wheel hole petals laps opening width tips",
+  ]
+  for at, it in ranked {
+    is_chosen = at + 1 == (wish.choice else 1)
+    if at >= top and not is_chosen { continue }
+    mark = if is_chosen { "> " } else { "" }
+    label = if it.petals == wish.petals { "" } else { " substitute" }
+    gears = "{it.ring} {it.wheel} {it.hole.number}"
+    lines.push(
+      "{mark}{at + 1} {gears} {it.petals} {it.laps} {it.opening}% mm {it.tips.name}{label}"
+    )
+  }
+
+  lines
+}
+
+fn tip_teeth(used: Combination, start: Int) -> Set<Int> {
+  Set.of(List.filled_by(used.petals, tip => (start + tip * used.wheel) % used.ring))
+}
+
+// Also expects that the layer shares no tip with a like one, unless every tooth has a tip already.
+fn card_lines(used: Combination, wish: Wish, start: Int, before: [Drawn]) -> List<Text> {
+  own = tip_teeth(used, start)
+  var taken = Set<Int>()
+  for it in before {
+    if it.used.ring == used.ring and it.used.petals == used.petals { taken.add_all(it.tip_teeth) }
+  }
+
+  expect 0 <= start < used.ring
+  expect not taken.has_any(own) or taken.size == used.ring
+
+  var lines: List<Text> = [
+    "Layer {before.size + 1}: {pen(before.size)} pen",
+    "{used.petals} petals, {used.tips.name} tips, {used.opening}% opening, mm wide",
+  ]
+  if used.petals != wish.petals {
+    wanted = wish.petals.with_noun("petal", "petals")
+    lines.push("! Substitute: nothing in your box draws {wanted}. The nearest is {used.petals}.")
+  }
+
+  if wish.tips is some(tips) and tips != used.tips {
+    lines.push("! You asked for {tips.name} tips, but these are {used.tips.name}.")
+  }
+
+  if wish.opening is some(opening) and (opening - used.opening).abs() > 5 {
+    lines.push("! You asked for an opening of {opening}%, but this one is {used.opening}%.")
+  }
+
+  retraced = before.find_where(it => {
+    same_gears = it.used.ring == used.ring and it.used.wheel == used.wheel
+    same_gears and it.used.hole.distance == used.hole.distance and it.tip_teeth == own
+  })
+
+  if retraced is some(at) {
+    lines.push("! This retraces layer {at + 1}, as there's no free tooth to start from.")
+  }
+
+  lines.push(match before.last() {
+    none => "1. Pin ring {used.ring} to the paper, and call its top tooth 0."
+    some(last) if last.used.ring == used.ring => "1. Leave ring {used.ring} where it is."
+    else => "1. Swap to ring {used.ring}, on the same center, with tooth 0 at the top."
+  })
+
+  hole = used.hole.number
+  direction = if start == 0 { "" } else { ", counting clockwise" }
+  laps = used.laps.with_noun("lap", "laps")
+  lines.push("2. Set wheel {used.wheel} so that hole {hole} points at tooth {start}{direction}.")
+  lines.push("3. With the pen in hole {hole}, roll {laps} to close the line.")
+  lines
+}
+
+// The report's lines as `outline` gives them, or none if the box can't meet the wishes. Many starts
+// would do, so it takes the program's, and checks them.
+pub fn report(owned: Inventory, wishes: [Wish], top: Int, starts: [Int]) -> List<Text>? {
+  all = combinations(owned)
+  var lines = List<Text>(), picks = List<Combination>()
+  for wish in wishes {
+    ranked = ranking(all, wish, picks.last()?.ring)
+    picks.push(try ranked.get((wish.choice else 1) - 1))
+    lines.append(ranking_lines(ranked, wish, top))
+  }
+
+  expect starts.size == wishes.sum(wish => wish.pens)
+  var drawn = List<Drawn>()
+  for at, used in picks {
+    for _ in 0..wishes[at].pens {
+      start = starts[drawn.size]
+      lines.append(card_lines(used, wishes[at], start, drawn))
+      drawn.push(Drawn { used, tip_teeth: tip_teeth(used, start) })
+    }
+  }
+
+  lines
+}
+
+// A report's lines, without their padding or the widths, which sheet.tests measures.
+pub fn outline(printed: Str) -> List<Text> {
+  printed.lines().filter(line => not line.is_blank()).map(line => {
+    var words = line.words().list()
+    if words.find("mm") is some(at) { words.remove(at - 1) }
+    words.join(" ")
+  })
+}
+
+// The starting teeth that a report names.
+pub fn starts_in(printed: Str) -> List<Int> {
+  printed.split_text("points at tooth ").list()[1..].map(rest => {
+    rest[..rest.skip(0, ascii_set("0123456789"))].to_int() else panic("a tooth has a number")
+  })
+}
