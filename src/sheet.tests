@@ -27,6 +27,7 @@ test "each card has its pen's instructions" {
 test "a substitute is labeled above the flower and on its card" {
   svg = sheet_for("8 13")
   expect svg.contains("1 substitute<") and svg.count(">Substitute: nothing in your box") == 1
+  expect sheet_for("8 13 red blue").contains("2 substitutes<")
   expect not sheet_for("8 12").lower_ascii().contains("substitute")
 }
 
@@ -83,7 +84,12 @@ fn zoomed(setup: Setup, zoom: F64) -> Setup {
 
 fn distance(a: (F64, F64), b: (F64, F64)) -> F64 { (a.0 - b.0).hypot(a.1 - b.1) }
 
-// The diagram's wheel has the right teeth and size, and it and the pen are where the line begins.
+// The corners of the gear whose path follows `before`.
+fn corners_after(card: Str, before: Str) -> List<(F64, F64)> {
+  rolling.points((card.cut_text(before).1 else panic("the diagram has that gear")).cut('"').0)
+}
+
+// The diagram's gears have the right teeth and sizes, and are set as they are when the line begins.
 fn check_diagram(card: Str, setup: Setup) {
   drawn = zoomed(setup, diagram_radius / setup.ring_radius)
   dots = card.split_text("<circle cx='").list()[1..].map(rest => {
@@ -95,13 +101,19 @@ fn check_diagram(card: Str, setup: Setup) {
   expect dots.size == 2
   expect distance(dots[0], center) < 0.01 and distance(dots[1], drawn.pen(0.0)) < 0.01
 
-  edge = card.cut_text(`class="wheel" d="`).1 else panic("the diagram has a wheel")
-  corners = rolling.points(edge.cut('"').0)
+  expect card.contains("text-anchor='middle'>{setup.start}<")
+
+  corners = corners_after(card, `class="wheel" d="`)
   var total = 0.0
   for corner in corners { total += distance(corner, center) }
   wheel_radius = diagram_radius * F64(setup.wheel) / F64(setup.ring)
   expect corners.size == 2 * setup.wheel
   expect (total / F64(corners.size) - wheel_radius).abs() < 0.01
+
+  // The ring's starting tooth sits in one of the wheel's gaps.
+  ring = corners_after(card.cut_text("<circle r=").1 else panic("there's a ring"), `<path d="`)
+  expect ring.size == 2 * setup.ring
+  expect distance(ring[2 * setup.start], corners[0]) < 0.02
 }
 
 // Follows the cards of a sheet with red, blue and green layers, and compares all that it shows.
