@@ -211,10 +211,7 @@ pub fn design(owned: Inventory, requests: [Request]) -> Flower {
   claim if succeeds { is_staggered(result.layers) }
 
   var picks = List<Pick>(), layers = List<Layer>()
-  for index, request in requests {
-    invariant layers.map(layer => layer.pen) == requests[..index].flat_map(done => done.pens)
-    invariant layers.map(layer => layer.job()) == picks.flat_map(done => done.jobs())
-
+  for request in requests {
     picked = pick(owned, request, picks.last().map(previous => previous.rosette().pair.ring))
     layers.append(picked.unstaggered_layers())
     picks.push(picked)

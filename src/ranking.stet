@@ -118,8 +118,6 @@ proof fn misfit_follows_the_order(a: Rosette, b: Rosette, request: Request, pinn
     fits_better(a, b, request, pinned_ring)
       == (misfit(a, request, pinned_ring) < misfit(b, request, pinned_ring))
   }
-
-  unfold fits_better(a, b, request, pinned_ring)
 }
 
 // Returns the combinations with the nearest petal count, best first. `pinned_ring` is the ring that

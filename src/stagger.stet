@@ -130,6 +130,7 @@ proof fn spread_differs(first: Size, second: Size, count: Size, spacing: Teeth, 
   claim spread(first, count, spacing, shift) != spread(second, count, spacing, shift)
 
   if count <= spacing {
+    // Before dividing by the count, the two offsets are at least a count apart.
     prove first * spacing + count <= second * spacing
 
     // So their offsets differ, by less than a petal, and one shift can't bring them together.
