@@ -13,6 +13,10 @@
   few teeth smaller than its ring may jam.
 - **Does each hole line up with a tooth?** It's taken to. If one doesn't, its layer is turned from the
   preview by less than a tooth.
+- **Is a tooth spare if only a different line starts there?** It's taken not to be. In the sample box,
+  `48 red 48 choice=2 blue gold 48 green` has three teeth for four layers, so green retraces red and
+  says so. On blue's tooth it would have had a line of its own, though with its tips in line with
+  blue's. Likewise, the ranking only counts a request's own pens, and not those of earlier requests.
 
 ## Rules that must always hold
 1. The petals and laps that I'm told are exactly what my gears draw: the line closes on that lap, and
@@ -30,7 +34,8 @@
   center, which only draws a circle, can't be listed.
 - A hole on or beyond its wheel's rim is refused, and so is a ring, wheel or hole that's listed twice.
 - A request that names no pen gets a color that no other layer has, while any of seven is free.
-- Combinations that tie keep the box's order. Rounded tips are second best to pointed or looped ones.
+- Combinations that tie keep the box's order. Rounded tips are second best to pointed or looped ones,
+  and those two tie if rounded ones were asked for.
 - Layers with the same ring and petal count are spread evenly across one petal. Each other set of
   layers is then turned to keep its tips as far as it can from those before it.
 - If there are more such layers than teeth between two tips, the teeth are used again in turn, and a

@@ -31,37 +31,57 @@ Each request is a petal count, followed by any of these:
 |-|-|
 | `30%` | The blank center's width, as a share of that layer's width |
 | `pointed`, `rounded`, `looped` | The kind of tips |
-| `red gold '#08c'` | One layer for each pen, by any CSS color |
+| `red gold '#08c'` | One layer for each pen, by a CSS color's name or hex code |
 | `choice=2` | The second combination in the ranking, in place of the first |
 
 `-o FILE` saves the sheet, and `-o -` prints only the sheet. `--top N` lists N combinations for each
 request, in place of five.
 
 The petal count comes first. If nothing in your box draws it, you get the nearest count, labeled as a
-substitute, as in `tmp/main examples/box.txt 13`. Combinations are then ranked by their tips, by having
-a starting tooth for each pen, by their opening, by not needing a change of ring, by nearness to a 20%
-opening, and by fewer laps.
+substitute, as in `tmp/main examples/box.txt 13`. Combinations are then ranked by their tips, by how
+many of the request's pens get a starting tooth of their own, by their opening, by not needing a change
+of ring, by nearness to a 20% opening, and by fewer laps.
 
 It exits with 1 if no wheel fits a ring or there's no such choice, with 2 for a mistake in the
 request or the box, and with 3 if it can't write its output.
 
 ## What's proved, and what's tested
-Proved, for every box and request:
-- The petals and laps follow exactly from the tooth counts, and the line closes on no earlier lap.
-- Every ranked combination and every layer uses a ring, a wheel and a hole from the box as it was
-  read, and the wheel is smaller than the ring.
-- Nothing in the box comes nearer to the requested petals. A layer is a substitute exactly when
-  nothing in the box draws them.
-- There are as many layers as pens. Unless you ask for a `choice`, the choosing only fails if no
-  wheel fits any ring.
-- The ranking has every combination with the nearest petal count, in order of its scores. Working
-  out the scores is only tested.
-- The staggering gives layers with the same ring and petal count different starting teeth, unless
-  there are more of them than teeth between two tips. Handing those teeth to the layers, and
-  spreading them evenly, is only tested.
+### Proved
+These hold for every box and request, as they were read, in any run that finishes.
+- **Petals and laps** follow exactly from the tooth counts, and the line closes on no earlier lap.
+- **Your gears.** Every ranked combination and every layer uses a ring, a wheel and a hole from the
+  box, and the wheel is smaller than the ring.
+- **Substitutes.** Nothing in the box comes nearer to the requested petals. A row of the ranking, and
+  a layer's list of warnings, says "substitute" exactly when nothing in the box draws them.
+- **The ranking** has every combination with the nearest petal count, in the order given above.
+  Working out a combination's opening and kind of tips is only tested, and so is listing each just
+  once, with ties in the box's order.
+- **What's drawn** is the first in the ranking, which nothing in the box beats, or else the `choice`
+  that you asked for. Its row is the one that's marked, even below `--top`, and each row has its own
+  combination's ring, wheel, hole, petals and laps. The choosing only fails if no wheel fits any ring,
+  or the ranking is shorter than your `choice`.
+- **Pens.** Every request has a pen. There's one layer for each pen, in the order asked, and it uses
+  the combination that was picked for that pen's request.
+- **Staggering.** Every layer starts on a whole tooth, less than a petal from the top. Layers with the
+  same ring and petal count only share a tooth once the earlier ones have taken all of those teeth.
+  Spreading them evenly, and turning other layers away from them, is only tested.
 
-Checked on every run: the sheet isn't saved over the list of gears.
+The report and the sheet are proved to be given that design, unchanged. The proofs stop there, and at
+the rows and warnings above: the steps' words, the layout and the pictures are only tested.
 
-Only tested: reading the box and the requests, the opening and the kind of tips, the wording and
-labels, and the pictures. One test reads each card's instructions, rolls a model of the gears by
-them, and compares its line with the sheet's. Nothing has been tried with real gears.
+### Checked on every run
+The sheet isn't saved over the list of gears. It's proved that the program has no other way to change
+a file, and only saves after finding that the output isn't the file that it read. That doesn't cover
+your shell's `>`, or a file that's swapped between the check and the save.
+
+### Only tested
+- **Reading** the box and the requests. Generated boxes are written out and read back.
+- **The printed report** is compared with a plain version's (src/plain.tests), on generated boxes of
+  up to 53 teeth. That covers the steps, the other warnings, and the same words on the sheet.
+- **The pictures.** A test follows each card's instructions with a model of the gears
+  (src/rolling.tests), in boxes of many scales. It compares the lines, the setup diagram, the colors
+  and the widths with the sheet's.
+- **The opening and the kind of tips** are compared with the line that's drawn. Where one kind ends and
+  the next begins was judged by eye.
+
+Nothing has been tried with real gears.
