@@ -45,3 +45,10 @@ test "a request that can't be met is refused" {
   owned = inventory.parse("scale 96 teeth 96 mm\nring 30\nwheel 30 holes 5")
   expect design(owned, requests.parse("5")) fails :nothing_fits
 }
+
+test "a layer takes another line's tooth before it retraces its own" {
+  // 48 petals have three teeth, and green is the fourth layer. Only red has drawn its line.
+  flower = from_sample("48 red 48 choice=2 blue gold 48 green")
+  expect flower.layers.map(layer => layer.start) == [0, 1, 2, 1]
+  expect flower.retraced_by(3) is none
+}
