@@ -85,6 +85,26 @@ pub spec fn is_staggered(layers: [Layer]) -> Bool {
   }
 }
 
+// The two layers draw the same line, though it may be turned.
+pub spec fn is_same_line(a: Layer, b: Layer) -> Bool {
+  a.rosette.pair == b.rosette.pair and a.rosette.hole.distance == b.rosette.hole.distance
+}
+
+// No pen is wasted on a line that's already on the paper, unless it would be from every tooth.
+pub spec fn retraces_only_if_forced(layers: [Layer]) -> Bool {
+  every j in 0..layers.size {
+    every i in 0..j {
+      if is_same_line(layers[i], layers[j]) and layers[i].start == layers[j].start {
+        every tooth in 0..layers[j].rosette.pair.teeth_per_petal() {
+          any k in 0..j {
+            is_same_line(layers[k], layers[j]) and layers[k].start == tooth
+          }
+        }
+      }
+    }
+  }
+}
+
 fn pick(owned: Inventory, request: Request, pinned_ring: Teeth?) -> Pick {
   claim if fails and request.choice is none {
     every other: Rosette { not is_in_box(owned, other) }
@@ -117,6 +137,7 @@ fn Pick.unstaggered_layers(self) -> List<Layer> {
 
 fn staggered(take layers: List<Layer>) -> List<Layer> {
   claim is_staggered(result)
+  claim retraces_only_if_forced(result)
   claim result.map(layer => layer.job()) == (old layers).map(layer => layer.job())
   claim result.map(layer => layer.pen) == (old layers).map(layer => layer.pen)
   claim result.size == (old layers).size
@@ -209,6 +230,7 @@ pub fn design(owned: Inventory, requests: [Request]) -> Flower {
   }
 
   claim if succeeds { is_staggered(result.layers) }
+  claim if succeeds { retraces_only_if_forced(result.layers) }
 
   var picks = List<Pick>(), layers = List<Layer>()
   for request in requests {
