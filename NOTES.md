@@ -13,10 +13,9 @@
   few teeth smaller than its ring may jam.
 - **Does each hole line up with a tooth?** It's taken to. If one doesn't, its layer is turned from the
   preview by less than a tooth.
-- **Is a tooth spare if only a different line starts there?** It's taken not to be. In the sample box,
-  `48 red 48 choice=2 blue gold 48 green` has three teeth for four layers, so green retraces red and
-  says so. On blue's tooth it would have had a line of its own, though with its tips in line with
-  blue's. Likewise, the ranking only counts a request's own pens, and not those of earlier requests.
+- **Should the ranking count the teeth that earlier requests took?** It only counts a request's own
+  pens. In the sample box, `24 red blue green gold 24 navy` has navy retrace red, and says so, though
+  the next choice would have given it a line of its own.
 
 ## Rules that must always hold
 1. The petals and laps that I'm told are exactly what my gears draw: the line closes on that lap, and
@@ -38,7 +37,7 @@
   and those two tie if rounded ones were asked for.
 - Layers with the same ring and petal count are spread evenly across one petal. Each other set of
   layers is then turned to keep its tips as far as it can from those before it.
-- If there are more such layers than teeth between two tips, the teeth are used again in turn, and a
-  layer that would follow another's line exactly says so.
+- If there are more such layers than teeth between two tips, each extra one takes the least used tooth
+  that gives it a line of its own. If none does, it retraces another layer, and says so.
 - A layer says so if its tips aren't the kind asked for, or its opening is more than 5 points off.
 - The sheet's flower is scaled to fill the page, and its caption gives the real width.

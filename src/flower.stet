@@ -18,6 +18,10 @@ pub type Refusal = nothing_fits | no_such_choice(request: Request, choices: Int)
 
 pub fn Pick.rosette(self) -> read Rosette { @ranked[@chosen] }
 
+fn Layer.line(self) -> stagger.Line {
+  stagger.Line { pair: @rosette.pair, distance: @rosette.hole.distance }
+}
+
 pub fn is_substitute(rosette: Rosette, request: Request) -> Bool {
   rosette.pair.petals() != request.petals
 }
@@ -145,10 +149,11 @@ fn staggered(take layers: List<Layer>) -> List<Layer> {
     result[i] == Layer { ..(old layers)[i], start: result[i].start }
   }
 
-  patterns = layers.map(layer => stagger.pattern(layer.rosette.pair))
-  starts = stagger.starting_teeth(patterns)
+  lines = layers.map(layer => layer.line())
+  starts = stagger.starting_teeth(lines)
   for index, edit layer in layers { layer.start = starts[index] }
 
+  spec patterns = stagger.patterns_of(lines)
   prove every j in 0..layers.size {
     layers[..j].count(earlier => is_alike(earlier, layers[j]))
       == patterns[..j].count_of(patterns[j])
@@ -246,8 +251,6 @@ pub fn design(owned: Inventory, requests: [Request]) -> Flower {
 pub fn Flower.retraced_by(self, index: Size) -> Size? {
   layer = @layers[index]
   @layers[..index].find_where(
-    earlier => earlier.start == layer.start
-      and earlier.rosette.pair == layer.rosette.pair
-      and earlier.rosette.hole.distance == layer.rosette.hole.distance
+    earlier => earlier.start == layer.start and earlier.line() == layer.line()
   )
 }

@@ -3,6 +3,10 @@
 // Starting one tooth further on turns a drawing by one tooth. Turning it by a whole petal changes
 // nothing, so a layer has just `spacing` different starts.
 import ./gears { Pair, Teeth }
+import ./inventory { Millimeters }
+
+// What a layer draws, before it's turned. `distance` is its hole's, from the center of the wheel.
+pub data Line { pair: Pair, distance: Millimeters }
 
 // Where a layer's tips touch: every `spacing` teeth around a ring.
 pub data Pattern { ring: Teeth, spacing: Teeth }
@@ -12,7 +16,7 @@ pub fn pattern(pair: Pair) -> Pattern {
 }
 
 // Spreads `count` layers of one pattern as evenly as whole teeth allow, and returns where the one
-// at `place` starts. If there are too few teeth, they're used in turn.
+// at `place` starts. If there are too few teeth, the first layers take one each.
 fn spread(place: Size, count: Size, spacing: Teeth, shift: Size) -> Int {
   claim 0 <= result < spacing
 
@@ -62,13 +66,49 @@ fn choose_shifts(patterns: [Pattern]) -> Map<Pattern, Size> {
   shifts
 }
 
+// Chooses a tooth for a layer to share with the earlier ones, which began at `starts`. It prefers
+// one from which its own line hasn't been drawn, and then the least used.
+fn shared_tooth(line: Line, earlier: [Line], starts: [Int]) -> Int {
+  require starts.size == earlier.size
+  claim 0 <= result < line.pair.teeth_per_petal()
+  claim is_new_or_forced(line, result, earlier, starts)
+
+  own = pattern(line.pair)
+  var retraces = List.filled(own.spacing, false), uses = List.filled(own.spacing, 0)
+  for index, other in earlier {
+    invariant every tooth in 0..own.spacing {
+      retraces[tooth] == is_drawn(line, tooth, earlier[..index], starts)
+    }
+
+    if other == line { retraces[starts[index]] = true }
+    if pattern(other.pair) == own { uses[starts[index]] += 1 }
+  }
+
+  teeth = List.filled_by(own.spacing, tooth => tooth)
+  teeth.min_by(tooth => (retraces[tooth], uses[tooth])) else panic("a petal has a tooth")
+}
+
+// One of the layers draws `line` from `tooth`.
+pub spec fn is_drawn(line: Line, tooth: Int, lines: [Line], starts: [Int]) -> Bool {
+  any k in 0..min(lines.size, starts.size) { lines[k] == line and starts[k] == tooth }
+}
+
+// The line hasn't been drawn from `start`, or else it has been from every tooth.
+pub spec fn is_new_or_forced(line: Line, start: Int, lines: [Line], starts: [Int]) -> Bool {
+  not is_drawn(line, start, lines, starts)
+    or every tooth in 0..line.pair.teeth_per_petal() { is_drawn(line, tooth, lines, starts) }
+}
+
+pub fn patterns_of(lines: [Line]) -> List<Pattern> { lines.map(line => pattern(line.pair)) }
+
 // Returns each layer's starting tooth, counted clockwise from the top of its ring.
-pub fn starting_teeth(patterns: [Pattern]) -> List<Int> {
-  claim result.size == patterns.size
-  claim every i in 0..patterns.size { 0 <= result[i] < patterns[i].spacing }
+pub fn starting_teeth(lines: [Line]) -> List<Int> {
+  claim result.size == lines.size
+  claim every i in 0..lines.size { 0 <= result[i] < lines[i].pair.teeth_per_petal() }
 
   // A start is only used again once the earlier layers of that pattern have taken every one.
-  claim every j in 0..patterns.size {
+  claim every j in 0..lines.size {
+    patterns = patterns_of(lines)
     every i in 0..j {
       if patterns[i] == patterns[j] and result[i] == result[j] {
         patterns[..j].count_of(patterns[j]) >= patterns[j].spacing
@@ -76,16 +116,30 @@ pub fn starting_teeth(patterns: [Pattern]) -> List<Int> {
     }
   }
 
+  // A line is only drawn twice from one tooth once it's been drawn from every one.
+  claim every j in 0..lines.size {
+    is_new_or_forced(lines[j], result[j], lines[..j], result[..j])
+  }
+
+  patterns = patterns_of(lines)
   shifts = choose_shifts(patterns)
   var starts = List<Int>()
   for index, current in patterns {
     invariant starts.size == index
     invariant every i in 0..index {
-      starts[i] == start_at(patterns, i, shifts.get(patterns[i]) else 0)
+      if patterns[..i].count_of(patterns[i]) < patterns[i].spacing {
+        starts[i] == start_at(patterns, i, shifts.get(patterns[i]) else 0)
+      } else {
+        is_new_or_forced(lines[i], starts[i], lines[..i], starts[..i])
+      }
     }
 
     shift = shifts.get(current) else panic("every pattern has a shift")
-    starts.push(start_at(patterns, index, shift))
+    if patterns[..index].count(other => other == current) < current.spacing {
+      starts.push(start_at(patterns, index, shift))
+    } else {
+      starts.push(shared_tooth(lines[index], lines[..index], starts))
+    }
   }
 
   prove every j in 0..patterns.size {
@@ -111,7 +165,8 @@ proof fn starts_differ(patterns: [Pattern], i: Size, j: Size, shift: Size) {
   require i < j < patterns.size
   claim if patterns[i] == patterns[j]
       and patterns[..j].count_of(patterns[j]) < patterns[j].spacing {
-    start_at(patterns, i, shift) != start_at(patterns, j, shift)
+    patterns[..i].count_of(patterns[i]) < patterns[i].spacing
+      and start_at(patterns, i, shift) != start_at(patterns, j, shift)
   }
 
   current = patterns[j]

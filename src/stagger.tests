@@ -1,7 +1,9 @@
 // Each layer is a ring and a wheel.
-fn starts(layers: [(Teeth, Teeth)]) -> List<Int> {
-  starting_teeth(layers.map(((ring, wheel)) => pattern(Pair { ring, wheel })))
+fn lines_of(layers: [(Teeth, Teeth)]) -> List<Line> {
+  layers.map(((ring, wheel)) => Line { pair: Pair { ring, wheel }, distance: 5 })
 }
+
+fn starts(layers: [(Teeth, Teeth)]) -> List<Int> { starting_teeth(lines_of(layers)) }
 
 test "layers with the same petals share the gap between two tips evenly" {
   expect starts([]) == []
@@ -14,6 +16,15 @@ test "layers with the same petals share the gap between two tips evenly" {
 test "when the teeth run out, they're used in turn" {
   expect starts([(96, 46), (96, 46), (96, 46), (96, 46)]) == [0, 1, 0, 1]
   expect starts([(105, 52), (105, 52)]) == [0, 0]
+}
+
+test "a layer that has to share a tooth takes the least used one that gives a new line" {
+  expect starts([(96, 46), (96, 50), (96, 46), (96, 50)]) == [0, 1, 1, 0]
+  expect starts([(96, 45), (96, 51), (96, 51), (96, 45), (96, 45)]) == [0, 1, 2, 1, 2]
+  expect starts([(96, 45), (96, 45), (96, 45), (96, 51), (96, 63)]) == [0, 1, 2, 0, 1]
+
+  // Sharing a busier tooth is better than retracing.
+  expect starts([(96, 46), (96, 50), (96, 58), (96, 50)]) == [0, 1, 0, 0]
 }
 
 test "layers with other petals or rings fall between the tips before them" {
@@ -51,13 +62,11 @@ const patterns_tried = [(96, 56), (96, 46), (96, 24), (96, 36), (105, 52), (105,
 type PatternTried = Size where it < 7
 type Mix = List<PatternTried> where it.size <= 12
 
-fn patterns_in(mix: Mix) -> List<Pattern> {
-  mix.map(at => pattern(Pair { ring: patterns_tried[at].0, wheel: patterns_tried[at].1 }))
-}
+fn lines_in(mix: Mix) -> List<Line> { lines_of(mix.map(at => patterns_tried[at])) }
 
 test "like layers are spread as evenly as whole teeth allow" (mix: Mix) {
-  patterns = patterns_in(mix)
-  teeth = starting_teeth(patterns)
+  patterns = patterns_of(lines_in(mix))
+  teeth = starting_teeth(lines_in(mix))
   for current in patterns {
     var alike = List<Int>()
     for at, other in patterns {
@@ -75,8 +84,8 @@ test "like layers are spread as evenly as whole teeth allow" (mix: Mix) {
 }
 
 test "no turn of a later set would keep its tips further from those before it" (mix: Mix) {
-  patterns = patterns_in(mix)
-  teeth = starting_teeth(patterns)
+  patterns = patterns_of(lines_in(mix))
+  teeth = starting_teeth(lines_in(mix))
   for first, current in patterns {
     earlier = patterns[..first]
     if earlier.has(current) { continue }
