@@ -34,6 +34,11 @@ test "layers with other petals or rings fall between the tips before them" {
   expect starts([(96, 56), (96, 80), (96, 56)]) == [0, 2, 4]
 }
 
+test "a layer that can't be avoided doesn't stop a later one from avoiding the others" {
+  // From any tooth, 24 petals have some tips in line with those of 32. They can still miss the 12.
+  expect starts([(96, 45), (96, 56), (96, 52)]) == [0, 0, 2]
+}
+
 type SmallPair = Pair where it.ring <= 30
 
 test "the gap is the least of those between every two tips" (
