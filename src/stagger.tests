@@ -62,9 +62,18 @@ test "the gap is the least of those between every two tips" (
 }
 
 // These have from 1 to 24 starts, and are few enough that a list of them repeats some.
-const patterns_tried = [(96, 56), (96, 46), (96, 24), (96, 36), (105, 52), (105, 63), (144, 84)]
+const patterns_tried = [
+  (96, 56),
+  (96, 46),
+  (96, 45),
+  (96, 24),
+  (96, 36),
+  (105, 52),
+  (105, 63),
+  (144, 84),
+]
 
-type PatternTried = Size where it < 7
+type PatternTried = Size where it < 8
 type Mix = List<PatternTried> where it.size <= 12
 
 fn lines_in(mix: Mix) -> List<Line> { lines_of(mix.map(at => patterns_tried[at])) }
@@ -109,5 +118,54 @@ test "no turn of a later set would keep its tips further from those before it" (
     })
 
     expect gaps.all(gap => gap <= gaps[0])
+  }
+}
+
+// Where a layer's tips are, in parts of a turn so small that a tooth of each ring tried is whole.
+fn tip_angles(pair: Pair, start: Int) -> Set<Int> {
+  turn = 10_080
+  Set.of(List.filled_by(pair.petals(), tip => (start + tip * pair.wheel) * turn / pair.ring % turn))
+}
+
+// The positions of each layer of the set that begins at `first`, with each layer of an earlier set.
+fn pairings(patterns: [Pattern], first: Size) -> List<(Int, Int)> {
+  var pairs = List<(Int, Int)>()
+  for i, own in patterns {
+    for j, other in patterns {
+      if own == patterns[first] and patterns[..first].has(other) { pairs.push((i, j)) }
+    }
+  }
+
+  pairs
+}
+
+test "no turn of a later set would put fewer tips in line with those before it" (mix: Mix) {
+  lines = lines_in(mix)
+  patterns = patterns_of(lines)
+  teeth = starting_teeth(lines)
+  for first, current in patterns {
+    if patterns[..first].has(current) { continue }
+    in_line = List.filled_by(current.spacing, turn => pairings(patterns, first).sum(((i, j)) => {
+      own = tip_angles(lines[i].pair, teeth[i] + turn)
+      own.intersection(tip_angles(lines[j].pair, teeth[j])).size
+    }))
+
+    expect in_line.min() == in_line[0]
+  }
+}
+
+test "no turn of a later set would move it away from one layer, and nearer to none" (mix: Mix) {
+  patterns = patterns_of(lines_in(mix))
+  teeth = starting_teeth(lines_in(mix))
+  for first, current in patterns {
+    if patterns[..first].has(current) { continue }
+    for turn in 1..current.spacing {
+      gains = pairings(patterns, first).map(((i, j)) => {
+        turned = tip_gap(current, teeth[i] + turn, patterns[j], teeth[j])
+        turned - tip_gap(current, teeth[i], patterns[j], teeth[j])
+      })
+
+      expect gains.any(gain => gain < 0.0) or gains.all(gain => gain == 0.0)
+    }
   }
 }
