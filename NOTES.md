@@ -36,7 +36,8 @@
 - Combinations that tie keep the box's order. Rounded tips are second best to pointed or looped ones,
   and those two tie if rounded ones were asked for.
 - Layers with the same ring and petal count are spread evenly across one petal. Each other set of
-  layers is then turned to keep its tips as far as it can from those before it.
+  layers is then turned to put the fewest tips in line with those of the sets before it, and then to
+  keep as far as it can from the nearest layer, from the next nearest, and so on.
 - If there are more such layers than teeth between two tips, each extra one takes the least used tooth
   that gives it a line of its own. If none does, it retraces another layer, and says so.
 - A layer says so if its tips aren't the kind asked for, or its opening is more than 5 points off.

@@ -15,6 +15,8 @@ pub fn pattern(pair: Pair) -> Pattern {
   Pattern { ring: pair.ring, spacing: pair.teeth_per_petal() }
 }
 
+fn Pattern.petals(self) -> Int { @ring / @spacing }
+
 // Spreads `count` layers of one pattern as evenly as whole teeth allow, and returns where the one
 // at `place` starts. If there are too few teeth, the first layers take one each.
 fn spread(place: Size, count: Size, spacing: Teeth, shift: Size) -> Int {
@@ -22,6 +24,10 @@ fn spread(place: Size, count: Size, spacing: Teeth, shift: Size) -> Int {
 
   offset = if place < count <= spacing { place * spacing / count } else { place }
   (shift + offset) % spacing
+}
+
+fn spread_all(count: Size, current: Pattern, shift: Size) -> List<Int> {
+  List.filled_by(count, place => spread(place, count, current.spacing, shift))
 }
 
 // The smallest angle between a tip of one layer and a tip of the other, in turns.
@@ -33,34 +39,42 @@ fn tip_gap(a: Pattern, a_start: Int, b: Pattern, b_start: Int) -> F64 {
   F64(min(ahead, period - ahead)) / F64(turn)
 }
 
-// Turns each pattern's layers together, to keep their tips as far as possible from those of the
+// How well some layers keep clear of others, with what matters most first. More is better. Every
+// gap counts, since the narrowest is often the same however the layers are turned.
+data Clearance {
+  minus_tips_in_line: Int,
+  gaps: List<F64>,  // between each two layers, narrowest first
+}
+
+Clearance is Ordered
+
+fn clearance(current: Pattern, starts: [Int], placed: [(Pattern, Int)]) -> Clearance {
+  var tips_in_line = 0, gaps = List<F64>()
+  for start in starts {
+    for (other, other_start) in placed {
+      gap = tip_gap(current, start, other, other_start)
+      if gap == 0.0 { tips_in_line += current.petals().gcd(other.petals()) }
+      gaps.push(gap)
+    }
+  }
+
+  gaps.sort_by(gap => gap)
+  Clearance { minus_tips_in_line: -tips_in_line, gaps }
+}
+
+// Turns each pattern's layers together, to keep their tips as clear as possible of those of the
 // patterns before it.
 fn choose_shifts(patterns: [Pattern]) -> Map<Pattern, Size> {
   var shifts = Map<Pattern, Size>(), placed = List<(Pattern, Int)>()
   for current in patterns {
     if shifts.has(current) { continue }
     count = min(patterns.count(other => other == current), current.spacing)
-
-    var best: Size = 0, widest = 0.0
-    for shift in 0..current.spacing {
-      var narrowest = 1.0
-      for place in 0..count {
-        start = spread(place, count, current.spacing, shift)
-        for (other, other_start) in placed {
-          narrowest = min(narrowest, tip_gap(current, start, other, other_start))
-        }
-      }
-
-      if narrowest > widest {
-        best = shift
-        widest = narrowest
-      }
-    }
+    turns = List.filled_by(current.spacing, shift => shift)
+    best = turns.max_by(shift => clearance(current, spread_all(count, current, shift), placed))
+      else panic("a petal has a tooth")
 
     shifts[current] = best
-    for place in 0..count {
-      placed.push((current, spread(place, count, current.spacing, best)))
-    }
+    for start in spread_all(count, current, best) { placed.push((current, start)) }
   }
 
   shifts

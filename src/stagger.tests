@@ -145,7 +145,15 @@ test "no turn of a later set would put fewer tips in line with those before it" 
   teeth = starting_teeth(lines)
   for first, current in patterns {
     if patterns[..first].has(current) { continue }
-    in_line = List.filled_by(current.spacing, turn => pairings(patterns, first).sum(((i, j)) => {
+
+    // Like layers on one tooth have their tips in the same places, and each place counts once.
+    var seen = Set<(Int, Pattern, Int)>(), pairs = List<(Int, Int)>()
+    for (i, j) in pairings(patterns, first) {
+      if not seen.has((teeth[i], patterns[j], teeth[j])) { pairs.push((i, j)) }
+      seen.add((teeth[i], patterns[j], teeth[j]))
+    }
+
+    in_line = List.filled_by(current.spacing, turn => pairs.sum(((i, j)) => {
       own = tip_angles(lines[i].pair, teeth[i] + turn)
       own.intersection(tip_angles(lines[j].pair, teeth[j])).size
     }))
