@@ -16,6 +16,8 @@
 - **Should the ranking count the teeth that earlier requests took?** It only counts a request's own
   pens. In the sample box, `24 red blue green gold 24 navy` has navy retrace red, and says so, though
   the next choice would have given it a line of its own.
+- **Should a comma between digits be refused?** Any comma in a request is read as a space, so `12,24`
+  is two requests. But so is `1,200`, and `12 looped 12,5%` adds a layer of 12 petals with a 5% opening.
 
 ## Rules that must always hold
 1. The petals and laps that I'm told are exactly what my gears draw: the line closes on that lap, and
@@ -41,4 +43,5 @@
 - If there are more such layers than teeth between two tips, each extra one takes the least used tooth
   that gives it a line of its own. If none does, it retraces another layer, and says so.
 - A layer says so if its tips aren't the kind asked for, or its opening is more than 5 points off.
+- Only `-o -` leaves out the report. With `-o /dev/stdout`, it's printed after the sheet.
 - The sheet's flower is scaled to fill the page, and its caption gives the real width.

@@ -64,8 +64,8 @@ These hold for every box and request, as they were read, in any run that finishe
   the combination that was picked for that pen's request.
 - **Staggering.** Every layer starts on a whole tooth, less than a petal from the top. Layers with the
   same ring and petal count only share a tooth once the earlier ones have taken all of those teeth.
-  A layer only retraces another's line if it would from every tooth.
-  Spreading them evenly, and turning other layers away from them, is only tested.
+  A layer only retraces another's line if it would from every tooth, with the gears that were picked.
+  Spreading like layers evenly, and turning other layers away from them, is only tested.
 
 The report and the sheet are proved to be given that design, unchanged. The proofs stop there, and at
 the rows and warnings above: the steps' words, the layout and the pictures are only tested.
