@@ -6,7 +6,8 @@
   drawing looks. A wheel with more than half of the ring's teeth sweeps each petal into a loop. Its
   tips are *looped*, unless the pen turns them within 1% of the flower's radius, when the loop closes
   up and they're *pointed*. A smaller wheel draws a star, whose tips are *pointed* if the pen turns
-  them within 4%, and otherwise *rounded*.
+  them within 4%, and otherwise *rounded*. So a hole very near a large wheel's center is called looped,
+  though it draws little more than a circle.
 - **May layers use different rings?** They may, since otherwise a petal count that she owns the gears
   for could become a substitute. The instructions say when to swap rings.
 - **Does every smaller wheel roll in every larger ring?** It's taken to. A real wheel that's only a
