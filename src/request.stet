@@ -88,6 +88,13 @@ pub fn parse(text: Str) -> List<Request> {
     every request in result { not request.pens.is_empty() }
   }
 
+  // A number is never split in two at a comma.
+  claim if succeeds {
+    every at in 1..text.size - 1 {
+      if text[at] == ',' { not (text[at - 1].is_digit() and text[at + 1].is_digit()) }
+    }
+  }
+
   var requests = List<Request>()
   for word in text.replace(",", " ").words() {
     if word.to_int() is some(number) {

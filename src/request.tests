@@ -18,6 +18,40 @@ test summary {
   "12 choice=1 choice=2"   => "choice=2 is a second choice for one petal count"
 }
 
+// Things that she might type between commas or spaces, and whether each has a digit at either end.
+table Piece | typed: Str | has_digit_first: Bool | has_digit_last: Bool {
+  count     | "12"       | true                  | true
+  one_digit | "9"        | true                  | true
+  opening   | "0%"       | true                  | false
+  choice    | "choice=2" | false                 | true
+  hex_pen   | "#c03"     | false                 | true
+  named_pen | "red"      | false                 | false
+  tips      | "looped"   | false                 | false
+  mistake   | "é"        | false                 | false
+  nothing   | ""         | false                 | false
+}
+
+// The pieces from one space to the next, which have commas between them.
+type Word = List<Piece> where 1 <= it.size <= 4
+type Words = List<Word> where it.size <= 4
+
+fn spelled(word: [Piece], comma: Str) -> Text { word.map(piece => piece.typed).join(comma) }
+
+fn has_digits_side_by_side(word: [Piece]) -> Bool {
+  any at in 1..word.size { word[at - 1].has_digit_last and word[at].has_digit_first }
+}
+
+test "a comma between digits is refused, and any other is a space" (words: Words) {
+  space = each(" ", "\t")
+  typed = words.map(word => spelled(word, ",")).join(space)
+  if words.first_where(word => has_digits_side_by_side(word)) is some(word) {
+    expect summary("7 {typed}").starts_with("{spelled(word, ",")} has a comma between digits.")
+  } else {
+    spaced = words.map(word => spelled(word, " ")).join(space)
+    expect summary("7 {typed}") == summary("7 {spaced}")
+  }
+}
+
 test "a choice belongs to the petal count before it" {
   expect parse("12 choice=3 8").map(request => request.choice) == [some(3), none]
 }
