@@ -17,8 +17,6 @@
 - **Should the ranking count the teeth that earlier requests took?** It only counts a request's own
   pens. In the sample box, `24 red blue green gold 24 navy` has navy retrace red, and says so, though
   the next choice would have given it a line of its own.
-- **Should a comma between digits be refused?** Any comma in a request is read as a space, so `12,24`
-  is two requests. But so is `1,200`, and `12 looped 12,5%` adds a layer of 12 petals with a 5% opening.
 
 ## Rules that must always hold
 1. The petals and laps that I'm told are exactly what my gears draw: the line closes on that lap, and
@@ -30,11 +28,13 @@
 5. Layers start on whole teeth, and one never lands on top of another while there's a tooth to spare.
 6. The picture shows what I'll get by following the instructions.
 7. My list of gears is never overwritten.
+8. A number that I type is never split into two at a comma.
 
 ## Other rules
 - A gear has 1 to 10,000 teeth, and a length is 0.01 to 100,000 mm. So a hole at a wheel's very
   center, which only draws a circle, can't be listed.
 - A hole on or beyond its wheel's rim is refused, and so is a ring, wheel or hole that's listed twice.
+- The first word with a comma between digits is reported ahead of any other mistake in the requests.
 - A request that names no pen gets a color that no other layer has, while any of seven is free.
 - Combinations that tie keep the box's order. Rounded tips are second best to pointed or looped ones,
   and those two tie if rounded ones were asked for.

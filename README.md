@@ -34,6 +34,11 @@ Each request is a petal count, followed by any of these:
 | `red gold '#08c'` | One layer for each pen, by a CSS color's name or hex code |
 | `choice=2` | The second combination in the ranking, in place of the first |
 
+A comma with a digit directly before it and a digit directly after it is a mistake, since `12,5` could
+be one number or two. So `12,5%`, `1,200`, `12,24` and `#c03,30%` are refused, and no sheet is made or
+changed. Use a whole number, or put a space after the comma. Every other comma in a request is read as
+a space, as in `12, 24`, `12,red,blue` and `25%,24`. The name of the box or the sheet may have any comma.
+
 `-o FILE` saves the sheet, and `-o -` prints only the sheet. `--top N` lists N combinations for each
 request, in place of five.
 
@@ -47,7 +52,10 @@ request or the box, and with 3 if it can't write its output.
 
 ## What's proved, and what's tested
 ### Proved
-These hold for every box and request, as they were read, in any run that finishes.
+A request with a **comma between digits** is never accepted. Passing your words on to be read is only
+tested, and so are the message, the exit code and reading every other comma as a space.
+
+The rest hold for every box and request, as they were read, in any run that finishes.
 - **Petals and laps** follow exactly from the tooth counts, and the line closes on no earlier lap.
 - **Your gears.** Every ranked combination and every layer uses a ring, a wheel and a hole from the
   box, and the wheel is smaller than the ring.
@@ -76,7 +84,7 @@ a file, and only saves after finding that the output isn't the file that it read
 your shell's `>`, or a file that's swapped between the check and the save.
 
 ### Only tested
-- **Reading** the box and the requests. Generated boxes are written out and read back.
+- **Reading** the box, and the rest of the requests. Generated boxes are written out and read back.
 - **The printed report** is compared with a plain version's (src/plain.tests), on generated boxes of
   up to 53 teeth. That covers the steps, the other warnings, and the same words on the sheet.
 - **The pictures.** A test follows each card's instructions with a model of the gears

@@ -49,6 +49,15 @@ test "the scale gives every gear's radius" {
 
 test "a box needs a scale" { expect parse("ring 96") fails Mistake { line: none, .. } }
 
+test "a number with a comma in it is refused" {
+  (line, number) = each(
+    ("ring 1,200", "1,200"),
+    ("wheel 40 holes 12,5", "12,5"),
+    ("wheel 40 holes 1,2=5", "1,2=5"),
+  )
+  expect mistake_after_scale(line).starts_with("2: '{number}' ")
+}
+
 test mistake_after_scale {
   "ring 0"                           => "2: '0' isn't a tooth count from 1 to 10000"
   "ring 10001"                       => "2: '10001' isn't a tooth count from 1 to 10000"

@@ -81,7 +81,28 @@ fn lend_pens(edit requests: List<Request>) {
   }
 }
 
-// Each plain number begins a request, and the words after it describe that request.
+// The word that holds the byte at `at`, from one space to the next.
+fn word_around(text: Str, at: Size) -> Str {
+  var start = at, end = at
+  while start > 0 and not text[start - 1].is_space() { start -= 1 }
+  while end < text.size and not text[end].is_space() { end += 1 }
+  text[start..end]
+}
+
+// Nobody can tell whether `12,5` is one number or a list of two, so it's read as neither.
+fn check_commas(text: Str) {
+  for at in 1..text.size - 1 {
+    if text[at - 1].is_digit() and text[at] == ',' and text[at + 1].is_digit() {
+      fail refuse(
+        word_around(text, at),
+        "has a comma between digits. Use a whole number, or put a space after the comma",
+      )
+    }
+  }
+}
+
+// Each plain number begins a request, and the words after it describe that request. A comma is read
+// as a space, unless it's between digits.
 pub fn parse(text: Str) -> List<Request> {
   // A request without a pen would be ranked, but never drawn.
   claim if succeeds {
@@ -94,6 +115,8 @@ pub fn parse(text: Str) -> List<Request> {
       if text[at] == ',' { not (text[at - 1].is_digit() and text[at + 1].is_digit()) }
     }
   }
+
+  check_commas(text)
 
   var requests = List<Request>()
   for word in text.replace(",", " ").words() {

@@ -5,7 +5,7 @@ fn summary(text: Str) -> Text {
 
 test summary {
   "12 looped 30% red Gold" => "12 petals, looped tips, 30% opening: red gold"
-  "5,#c03,0%,Pointed 1"    => "5 petals, pointed tips, 0% opening: #c03; 1 petal: crimson"
+  "5,#c03, 0%,Pointed 1"   => "5 petals, pointed tips, 0% opening: #c03; 1 petal: crimson"
   "8 9 10 crimson"         => "8 petals: royalblue; 9 petals: darkorange; 10 petals: crimson"
   "0"                      => "0 is too few petals"
   "red 12"                 => "red needs a petal count before it, as in 12 looped 30% red"
@@ -50,6 +50,17 @@ test "a comma between digits is refused, and any other is a space" (words: Words
     spaced = words.map(word => spelled(word, " ")).join(space)
     expect summary("7 {typed}") == summary("7 {spaced}")
   }
+}
+
+test "the first word with a comma between digits is named, ahead of any other mistake" {
+  (text, quoted) = each(
+    ("5,#c03,0%,Pointed 1", "5,#c03,0%,Pointed"),
+    ("1,2", "1,2"),
+    ("12 1,2 3,4", "1,2"),
+    ("loopy 0 12,5%", "12,5%"),
+    ("12\né,1,2,é\r\n", "é,1,2,é"),
+  )
+  expect summary(text).starts_with("{quoted} has a comma between digits.")
 }
 
 test "a choice belongs to the petal count before it" {
