@@ -1,22 +1,7 @@
 # Notes
 
 ## Open questions
-- **What counts as a pointed or a looped tip?** In a textbook, a point needs a hole on the wheel's
-  very rim and a loop needs one beyond it, and no real wheel has either. So the words go by how the
-  drawing looks. A wheel with more than half of the ring's teeth sweeps each petal into a loop. Its
-  tips are *looped*, unless the pen turns them within 1% of the flower's radius, when the loop closes
-  up and they're *pointed*. A smaller wheel draws a star, whose tips are *pointed* if the pen turns
-  them within 4%, and otherwise *rounded*. So a hole very near a large wheel's center is called looped,
-  though it draws little more than a circle.
-- **May layers use different rings?** They may, since otherwise a petal count that she owns the gears
-  for could become a substitute. The instructions say when to swap rings.
-- **Does every smaller wheel roll in every larger ring?** It's taken to. A real wheel that's only a
-  few teeth smaller than its ring may jam.
-- **Does each hole line up with a tooth?** It's taken to. If one doesn't, its layer is turned from the
-  preview by less than a tooth.
-- **Should the ranking count the teeth that earlier requests took?** It only counts a request's own
-  pens. In the sample box, `24 red blue green gold 24 navy` has navy retrace red, and says so, though
-  the next choice would have given it a line of its own.
+None.
 
 ## Rules that must always hold
 1. The petals and laps that I'm told are exactly what my gears draw: the line closes on that lap, and
@@ -34,8 +19,17 @@
 - A gear has 1 to 10,000 teeth, and a length is 0.01 to 100,000 mm. So a hole at a wheel's very
   center, which only draws a circle, can't be listed.
 - A hole on or beyond its wheel's rim is refused, and so is a ring, wheel or hole that's listed twice.
+- Every wheel that's smaller than a ring is taken to roll in it, and every hole is taken to line up
+  with a tooth.
+- Tips are named by how the drawing looks. A wheel with more than half of the ring's teeth has *looped*
+  tips, unless the pen turns them within 1% of the flower's radius, when they're *pointed*. A smaller
+  wheel's are *pointed* if the pen turns them within 4%, and otherwise *rounded*. That goes for a hole
+  near a wheel's center too.
+- Layers may use different rings. The instructions say when to swap them.
 - The first word with a comma between digits is reported ahead of any other mistake in the requests.
 - A request that names no pen gets a color that no other layer has, while any of seven is free.
+- The ranking counts only a request's own pens, and not the teeth that earlier requests took. So a
+  later request may retrace an earlier one's line, so long as its layer says so.
 - Combinations that tie keep the box's order. Rounded tips are second best to pointed or looped ones,
   and those two tie if rounded ones were asked for.
 - Layers with the same ring and petal count are spread evenly across one petal. Each other set of

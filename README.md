@@ -50,6 +50,13 @@ of ring, by nearness to a 20% opening, and by fewer laps.
 It exits with 1 if no wheel fits a ring or there's no such choice, with 2 for a mistake in the
 request or the box, and with 3 if it can't write its output.
 
+## Before you draw
+- A wheel that's only a few teeth smaller than its ring may jam.
+- A hole that doesn't line up with a tooth turns its layer a little from the preview.
+- A layer with a very large opening is little more than a circle, whatever its tips are called.
+- When a layer retraces another, its steps say so, and a different `choice` may give it a line of its
+  own.
+
 ## What's proved, and what's tested
 ### Proved
 A request with a **comma between digits** is never accepted. Passing your words on to be read is only

@@ -218,6 +218,58 @@ test "a comma with a digit on only one side is read as a space" with scenarios {
   })
 }
 
+test "a later request may retrace a line, and another choice avoids it" with scenarios {
+  expected = """
+    24 petals (2 choices)
+    choice  ring  wheel  hole  petals  laps  opening  width  tips
+       > 1    96     52     1      24    13      22%  72 mm  looped
+         2    96     52     2      24    13      17%  75 mm  looped
+
+    24 petals (2 choices)
+    choice  ring  wheel  hole  petals  laps  opening  width  tips
+       > 1    96     52     1      24    13      22%  72 mm  looped
+         2    96     52     2      24    13      17%  75 mm  looped
+
+    Layer 1: red pen
+      24 petals, looped tips, 22% opening, 72 mm wide
+      1. Pin ring 96 to the paper, and call its top tooth 0.
+      2. Set wheel 52 so that hole 1 points at tooth 0.
+      3. With the pen in hole 1, roll 13 laps to close the line.
+
+    Layer 2: blue pen
+      24 petals, looped tips, 22% opening, 72 mm wide
+      1. Leave ring 96 where it is.
+      2. Set wheel 52 so that hole 1 points at tooth 1, counting clockwise.
+      3. With the pen in hole 1, roll 13 laps to close the line.
+
+    Layer 3: green pen
+      24 petals, looped tips, 22% opening, 72 mm wide
+      1. Leave ring 96 where it is.
+      2. Set wheel 52 so that hole 1 points at tooth 2, counting clockwise.
+      3. With the pen in hole 1, roll 13 laps to close the line.
+
+    Layer 4: gold pen
+      24 petals, looped tips, 22% opening, 72 mm wide
+      1. Leave ring 96 where it is.
+      2. Set wheel 52 so that hole 1 points at tooth 3, counting clockwise.
+      3. With the pen in hole 1, roll 13 laps to close the line.
+
+    Layer 5: navy pen
+      24 petals, looped tips, 22% opening, 72 mm wide
+      ! This retraces layer 1, as there's no free tooth to start from.
+      1. Leave ring 96 where it is.
+      2. Set wheel 52 so that hole 1 points at tooth 0.
+      3. With the pen in hole 1, roll 13 laps to close the line.
+
+    """
+  with_box(() => {
+    write_file("box", one_ring_box)
+    expect run_command("box 24 red blue green gold 24 navy") == CommandResult { stdout: expected }
+    other = run_command("box 24 red blue green gold 24 navy choice=2")
+    expect other.stdout.contains("Layer 5: navy pen") and not other.stdout.contains("retraces")
+  })
+}
+
 test "a request that the box can't meet exits with 1" with scenarios {
   with_box(() => {
     expect run_command("box 12 choice=3") == refused(1, "the box has only 2 choices for 12 petals")
