@@ -8,12 +8,16 @@ None.
    no sooner.
 2. I'm only told to use rings, wheels and holes that are in my box, and the wheel fits in the ring.
 3. If my box can draw the petals that I asked for, I get them. If it can't, I get the nearest count,
-   and it's labeled as a substitute.
+   and it's labeled as a substitute. The count is never changed to make one layer fit inside another.
 4. No combination is ranked above one that fits my request better.
 5. Layers start on whole teeth, and one never lands on top of another while there's a tooth to spare.
 6. The picture shows what I'll get by following the instructions.
 7. My list of gears is never overwritten.
 8. A number that I type is never split into two at a comma.
+9. A layer that's inside another never touches it: there's at least 1 mm of blank paper between them,
+   all the way around.
+10. I'm told that a chain can't be made only when no combinations with the nearest petal counts make it.
+11. Requests with no width and no `inside` get the same report and sheet as before those words came.
 
 ## Other rules
 - A gear has 1 to 10,000 teeth, and a length is 0.01 to 100,000 mm. So a hole at a wheel's very
@@ -37,6 +41,18 @@ None.
   keep as far as it can from the nearest layer, from the next nearest, and so on.
 - If there are more such layers than teeth between two tips, each extra one takes the least used tooth
   that gives it a line of its own. If none does, it retraces another layer, and says so.
-- A layer says so if its tips aren't the kind asked for, or its opening is more than 5 points off.
+- A layer says so if its tips aren't the kind asked for, its opening is more than 5 points off, or its
+  width is more than 5 mm off, in that order.
+- A width is compared with a combination's as that's printed, but `inside` goes by exact measurements.
+- If two petal counts are equally near to a request's, a chain may use either.
+- A heading, and the message for a `choice` that doesn't exist, give the width, `around the one before`
+  and `inside the next`, in that order after the opening.
+- A nested layer's summary names the first layer of the next request.
+- A chain that can't be made is refused at its first such link, by the counts that were asked for. The
+  blank center that it takes is 2 mm more than the narrowest inner combination that goes around the
+  chain before it, rounded up. The outer request's widest is rounded down.
+- Of several requests that can't be met, the first is reported. A chain that can't be made comes ahead
+  of any `choice` in it.
+- A second width or `inside` in one request is a mistake, and so is `inside` in the last request.
 - Only `-o -` leaves out the report. With `-o /dev/stdout`, it's printed after the sheet.
 - The sheet's flower is scaled to fill the page, and its caption gives the real width.
