@@ -30,6 +30,7 @@ Each request is a petal count, followed by any of these:
 | Word | What it asks for |
 |-|-|
 | `30%` | The blank center's width, as a share of that layer's width |
+| `70mm` | The layer's width, as a whole number from 1 to 100000 |
 | `pointed`, `rounded`, `looped` | The kind of tips |
 | `red gold '#08c'` | One layer for each pen, by a CSS color's name or hex code |
 | `choice=2` | The second combination in the ranking, in place of the first |
@@ -44,8 +45,9 @@ request, in place of five.
 
 The petal count comes first. If nothing in your box draws it, you get the nearest count, labeled as a
 substitute, as in `tmp/main examples/box.txt 13`. Combinations are then ranked by their tips, by how
-many of the request's pens get a starting tooth of their own, by their opening, by not needing a change
-of ring, by nearness to a 20% opening, and by fewer laps.
+many of the request's pens get a starting tooth of their own, by the points off the opening plus the
+millimeters off the width, by not needing a change of ring, by nearness to a 20% opening, and by fewer
+laps. An opening or a width that you didn't ask for counts as 0.
 
 It exits with 1 if no wheel fits a ring or there's no such choice, with 2 for a mistake in the
 request or the box, and with 3 if it can't write its output.

@@ -5,13 +5,14 @@ import ./request { Positive, Request }
 import ./rosette { Rosette }
 
 // Holes come in steps, so an opening that's within this many points of the request isn't remarked
-// on.
+// on, and nor is a width that's within this many millimeters.
 const opening_tolerance = 5
+const width_tolerance = 5
 
 // All that's said about one layer. `warnings` say where it differs from what was asked for.
 pub data Card { title: Text, summary: Text, steps: List<Text>, warnings: List<Text> }
 
-pub fn width(rosette: Rosette) -> Text { "{(2.0 * rosette.outer_radius()).to_fixed(0)} mm" }
+pub fn width(rosette: Rosette) -> Text { "{rosette.width()} mm" }
 
 fn ring_step(flower: Flower, index: Size) -> Text {
   ring = flower.layers[index].rosette.pair.ring
@@ -46,6 +47,11 @@ fn warnings(flower: Flower, index: Size) -> List<Text> {
   opening = layer.rosette.opening()
   if layer.request.opening is some(wanted) and (opening - wanted).abs() > opening_tolerance {
     notes.push("You asked for an opening of {wanted}%, but this one is {opening}%.")
+  }
+
+  if layer.request.width is some(wanted)
+      and (layer.rosette.width() - wanted).abs() > width_tolerance {
+    notes.push("You asked for a width of {wanted} mm, but this one is {width(layer.rosette)}.")
   }
 
   if flower.retraced_by(index) is some(earlier) {

@@ -74,3 +74,12 @@ test "an opening that's far from the request is pointed out" {
   expect card(flower_for("12 looped 6%"), 0).warnings
     == ["You asked for an opening of 6%, but this one is 0%."]
 }
+
+test "a width that's more than 5 mm off is pointed out, just after the opening" {
+  expect card(flower_for("12 looped {each(155, 165)}mm"), 0).warnings.is_empty()
+  wanted = each(154, 166)
+  expect card(flower_for("12 looped {wanted}mm 6%"), 0).warnings == [
+    "You asked for an opening of 6%, but this one is 0%.",
+    "You asked for a width of {wanted} mm, but this one is 160 mm.",
+  ]
+}

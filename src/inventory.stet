@@ -21,6 +21,10 @@ pub data Mistake { line: Int?, message: Text }
 // The radius in millimeters of a gear with this many teeth.
 pub fn Scale.radius(self, teeth: Teeth) -> F64 { F64(teeth * @diameter.units) / F64(200 * @teeth) }
 
+// Exact lengths are counted in parts of a millimeter, so small that every gear's diameter and every
+// hole's distance is a whole number of them.
+pub fn Scale.parts_per_mm(self) -> Int { 100 * @teeth }
+
 // How far the hole is from the center of its wheel, in millimeters.
 pub fn Hole.radius(self) -> F64 { F64(@distance.units) / 100.0 }
 

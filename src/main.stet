@@ -29,6 +29,7 @@ claim before io.save_or_print(target, _) {
 //
 // A REQUEST is a petal count, and then any of these:
 //   30%                        the center opening, as a share of the width
+//   70mm                       the width
 //   pointed, rounded, looped   the kind of tips
 //   red gold ...               a pen's color for each layer
 //   choice=2                   to draw the second best combination

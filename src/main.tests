@@ -270,6 +270,56 @@ test "a later request may retrace a line, and another choice avoids it" with sce
   })
 }
 
+const two_ring_box = """
+  scale 96 teeth 96 mm
+  ring 96
+  ring 144
+  wheel 30 holes 12 6
+  wheel 40 holes 17 8
+  wheel 52 holes 23 14
+  wheel 56 holes 20 12.5
+  wheel 84 holes 21 16.5
+  """
+
+test "a width steers the ranking, and a layer that misses it says so" with scenarios {
+  expected = """
+    12 petals, 30% opening, 70 mm wide (6 choices)
+    choice  ring  wheel  hole  petals  laps  opening  width  tips
+       > 1    96     56     2      12     7      23%  65 mm  looped
+         2   144     84     2      12     7      29%  93 mm  looped
+         3    96     40     1      12     5      24%  90 mm  pointed
+         4    96     40     2      12     5      56%  72 mm  rounded
+         5    96     56     1      12     7       0%  80 mm  looped
+
+    24 petals, pointed tips, 100 mm wide (4 choices)
+    choice  ring  wheel  hole  petals  laps  opening   width  tips
+       > 1    96     52     1      24    13       2%   90 mm  pointed
+         2   144     30     1      24     5      65%  138 mm  pointed
+         3   144     30     2      24     5      81%  126 mm  rounded
+         4    96     52     2      24    13      22%   72 mm  looped
+
+    Layer 1: red pen
+      12 petals, looped tips, 23% opening, 65 mm wide
+      ! You asked for an opening of 30%, but this one is 23%.
+      1. Pin ring 96 to the paper, and call its top tooth 0.
+      2. Set wheel 56 so that hole 2 points at tooth 0.
+      3. With the pen in hole 2, roll 7 laps to close the line.
+
+    Layer 2: blue pen
+      24 petals, pointed tips, 2% opening, 90 mm wide
+      ! You asked for a width of 100 mm, but this one is 90 mm.
+      1. Leave ring 96 where it is.
+      2. Set wheel 52 so that hole 1 points at tooth 2, counting clockwise.
+      3. With the pen in hole 1, roll 13 laps to close the line.
+
+    """
+  with_box(() => {
+    write_file("box", two_ring_box)
+    expect run_command("box 12 30% 70mm red 24 pointed 100MM blue")
+      == CommandResult { stdout: expected }
+  })
+}
+
 test "a request that the box can't meet exits with 1" with scenarios {
   with_box(() => {
     expect run_command("box 12 choice=3") == refused(1, "the box has only 2 choices for 12 petals")
@@ -283,6 +333,7 @@ test "the help explains the box and the requests" with scenarios {
   with_box(() => {
     help = run_command("--help").stdout
     expect help.contains("wheel 40 holes") and help.contains("choice=2")
+    expect help.contains("70mm")
   })
 }
 

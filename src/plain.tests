@@ -5,10 +5,18 @@ import ./inventory { Hole, Inventory }
 import ./rosette { Percent, Rosette, Tips }
 
 pub type Petals = Int where 1 <= it <= 60
+pub type Width = Int where 1 <= it <= 220
 pub type Choice = Int where 1 <= it <= 3
 pub type PenCount = Int where 1 <= it <= 4
 
-pub data Wish { petals: Petals, tips: Tips?, opening: Percent?, choice: Choice?, pens: PenCount }
+pub data Wish {
+  petals: Petals,
+  tips: Tips?,
+  opening: Percent?,
+  width: Width?,
+  choice: Choice?,
+  pens: PenCount,
+}
 
 data Combination {
   ring: Int,
@@ -17,6 +25,7 @@ data Combination {
   petals: Int,
   laps: Int,
   opening: Int,
+  width: Int,
   tips: Tips,
 }
 
@@ -32,6 +41,7 @@ pub fn command_words(wishes: [Wish]) -> Text {
     words.push("{wish.petals}")
     if wish.tips is some(tips) { words.push(tips.name) }
     if wish.opening is some(opening) { words.push("{opening}%") }
+    if wish.width is some(width) { words.push("{width}mm") }
     if wish.choice is some(choice) { words.push("choice={choice}") }
     for at in 0..wish.pens { words.push(pen(layers + at)) }
     layers += wish.pens
@@ -53,10 +63,12 @@ fn combinations(owned: Inventory) -> List<Combination> {
         arm = hole.distance.units * 2 * owned.scale.teeth
         var opening = 0
         while (2 * opening + 1) * (orbit + arm) <= 200 * (orbit - arm).abs() { opening += 1 }
+        var width = 0
+        while (2 * width + 1) * 50 * owned.scale.teeth <= orbit + arm { width += 1 }
 
         tips = Rosette { pair: Pair { ring, wheel: wheel.teeth }, hole, scale: owned.scale }.tips()
         petals = laps * ring / wheel.teeth
-        all.push(Combination { ring, wheel: wheel.teeth, hole, petals, laps, opening, tips })
+        all.push(Combination { ring, wheel: wheel.teeth, hole, petals, laps, opening, width, tips })
       }
     }
   }
@@ -71,7 +83,12 @@ fn ranking(all: [Combination], wish: Wish, ring_on_paper: Int?) -> List<Combinat
   ranked.sort_by(it => it.laps)
   ranked.sort_by(it => (it.opening - 20).abs())
   if ring_on_paper is some(ring) { ranked.sort_by(it => it.ring != ring) }
-  if wish.opening is some(opening) { ranked.sort_by(it => (it.opening - opening).abs()) }
+  ranked.sort_by(it => {
+    points = it.opening - (wish.opening else it.opening)
+    millimeters = it.width - (wish.width else it.width)
+    points.abs() + millimeters.abs()
+  })
+
   ranked.sort_by(it => -min(it.ring / it.petals, wish.pens))
   if wish.tips is some(tips) { ranked.sort_by(it => (it.tips != tips, it.tips != :rounded)) }
   ranked
@@ -81,6 +98,7 @@ fn ranking_lines(ranked: [Combination], wish: Wish, top: Int) -> List<Text> {
   var title = wish.petals.with_noun("petal", "petals")
   if wish.tips is some(tips) { title.add(", {tips.name} tips") }
   if wish.opening is some(opening) { title.add(", {opening}% opening") }
+  if wish.width is some(width) { title.add(", {width} mm wide") }
   var lines: List<Text> = [
     "{title} ({ranked.size.with_noun("choice", "choices")})",
     "choice ring wheel hole petals laps opening width tips",
@@ -91,9 +109,8 @@ fn ranking_lines(ranked: [Combination], wish: Wish, top: Int) -> List<Text> {
     mark = if is_chosen { "> " } else { "" }
     label = if it.petals == wish.petals { "" } else { " substitute" }
     gears = "{it.ring} {it.wheel} {it.hole.number}"
-    lines.push(
-      "{mark}{at + 1} {gears} {it.petals} {it.laps} {it.opening}% mm {it.tips.name}{label}"
-    )
+    shape = "{it.opening}% {it.width} mm {it.tips.name}"
+    lines.push("{mark}{at + 1} {gears} {it.petals} {it.laps} {shape}{label}")
   }
 
   lines
@@ -116,7 +133,7 @@ fn card_lines(used: Combination, wish: Wish, start: Int, before: [Drawn]) -> Lis
 
   var lines: List<Text> = [
     "Layer {before.size + 1}: {pen(before.size)} pen",
-    "{used.petals} petals, {used.tips.name} tips, {used.opening}% opening, mm wide",
+    "{used.petals} petals, {used.tips.name} tips, {used.opening}% opening, {used.width} mm wide",
   ]
   if used.petals != wish.petals {
     wanted = wish.petals.with_noun("petal", "petals")
@@ -129,6 +146,10 @@ fn card_lines(used: Combination, wish: Wish, start: Int, before: [Drawn]) -> Lis
 
   if wish.opening is some(opening) and (opening - used.opening).abs() > 5 {
     lines.push("! You asked for an opening of {opening}%, but this one is {used.opening}%.")
+  }
+
+  if wish.width is some(width) and (width - used.width).abs() > 5 {
+    lines.push("! You asked for a width of {width} mm, but this one is {used.width} mm.")
   }
 
   retraced = before.find_where(it => {
@@ -178,13 +199,9 @@ pub fn report(owned: Inventory, wishes: [Wish], top: Int, starts: [Int]) -> List
   lines
 }
 
-// A report's lines, without their padding or the widths, which sheet.tests measures.
+// A report's lines, without their padding.
 pub fn outline(printed: Str) -> List<Text> {
-  printed.lines().filter(line => not line.is_blank()).map(line => {
-    var words = line.words().list()
-    if words.find("mm") is some(at) { words.remove(at - 1) }
-    words.join(" ")
-  })
+  printed.lines().filter(line => not line.is_blank()).map(line => line.words().list().join(" "))
 }
 
 // The starting teeth that a report names.

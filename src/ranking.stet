@@ -33,11 +33,18 @@ pub spec fn fits_better(a: Rosette, b: Rosette, request: Request, pinned_ring: T
   b_pens = min(request.pens.size, b.pair.teeth_per_petal())
   if a_pens != b_pens { return a_pens > b_pens }
 
+  var a_off = 0, b_off = 0
   if request.opening is some(wanted) {
-    a_off = (a.opening() - wanted).abs()
-    b_off = (b.opening() - wanted).abs()
-    if a_off != b_off { return a_off < b_off }
+    a_off += (a.opening() - wanted).abs()
+    b_off += (b.opening() - wanted).abs()
   }
+
+  if request.width is some(wanted) {
+    a_off += (a.width() - wanted).abs()
+    b_off += (b.width() - wanted).abs()
+  }
+
+  if a_off != b_off { return a_off < b_off }
 
   if pinned_ring is some(ring) and (a.pair.ring == ring) != (b.pair.ring == ring) {
     return a.pair.ring == ring
@@ -93,7 +100,7 @@ fn petals_off(rosette: Rosette, request: Request) -> Int {
 data Misfit {
   tips: Int,
   pens_without_a_tooth: Int,  // that is, with no starting tooth of their own
-  opening: Int,
+  opening_and_width: Int,     // points off the one, plus millimeters off the other
   needs_ring_swap: Bool,
   from_usual_opening: Int,
   laps: Int,
@@ -102,10 +109,12 @@ data Misfit {
 Misfit is Ordered
 
 fn misfit(rosette: Rosette, request: Request, pinned_ring: Teeth?) -> Misfit {
+  points_off = request.opening.map(wanted => (rosette.opening() - wanted).abs()) else 0
+  millimeters_off = request.width.map(wanted => (rosette.width() - wanted).abs()) else 0
   Misfit {
     tips: if request.tips is some(tips) { (Int(rosette.tips()) - Int(tips)).abs() } else { 0 },
     pens_without_a_tooth: max(request.layer_count() - rosette.pair.teeth_per_petal(), 0),
-    opening: if request.opening is some(opening) { (rosette.opening() - opening).abs() } else { 0 },
+    opening_and_width: points_off + millimeters_off,
     needs_ring_swap: pinned_ring is some(ring) and ring != rosette.pair.ring,
     from_usual_opening: (rosette.opening() - usual_opening).abs(),
     laps: rosette.pair.laps(),

@@ -30,6 +30,15 @@ test "the tips matter more than the opening, and rounded ones are second best" {
   expect ranked(gears, "12") == "96/40/1 96/56/1 96/40/2"
 }
 
+test "the millimeters off the width are added to the points off the opening" {
+  // These are 176 mm wide with a 27% opening, 148 mm with 51%, and 160 mm with 0%.
+  gears = "ring 96; wheel 40 holes 32 18; wheel 56 holes 40"
+  expect ranked(gears, "12 150mm") == "96/40/2 96/56/1 96/40/1"
+  expect ranked(gears, "12 27% 149mm") == "96/40/2 96/40/1 96/56/1"
+  expect ranked(gears, "12 27% 151mm") == "96/40/1 96/40/2 96/56/1"
+  expect ranked(gears, "12 pointed 148mm") == "96/40/1 96/40/2 96/56/1"
+}
+
 test "a ring with a starting tooth for each pen comes first" {
   gears = "ring 96; ring 144; wheel 46 holes 30; wheel 69 holes 30"
   expect ranked(gears, "48 25% red blue") == "96/46/1 144/69/1"

@@ -3,6 +3,7 @@ import colors
 import ./rosette { Percent, Tips }
 
 pub type Positive = Int where it >= 1
+pub type Width = Int where 1 <= it <= 100_000  // in millimeters
 
 pub data Pen { name: Text, color: colors.Color }
 
@@ -10,6 +11,7 @@ pub data Pen { name: Text, color: colors.Color }
 pub data Request {
   petals: Positive,
   opening: Percent? = none,
+  width: Width? = none,
   tips: Tips? = none,
   choice: Positive? = none,
   pens: List<Pen> = [],
@@ -29,6 +31,7 @@ pub fn Request.description(self) -> Text {
   var parts: List<Text> = [@petals.with_noun("petal", "petals")]
   if @tips is some(tips) { parts.push("{tips.name} tips") }
   if @opening is some(opening) { parts.push("{opening}% opening") }
+  if @width is some(width) { parts.push("{width} mm wide") }
   parts.join(", ")
 }
 
@@ -38,6 +41,8 @@ fn parse_pen(word: Str) -> Pen? {
   Pen { name: word.lower_ascii(), color }
 }
 
+fn parse_width(digits: Str) -> Width? { Width.of(try digits.to_int()) }
+
 fn refuse(word: Str, reason: Str) -> BadWord { BadWord { word, reason } }
 
 fn Request.add_word(edit self, word: Str) {
@@ -45,6 +50,10 @@ fn Request.add_word(edit self, word: Str) {
     if @opening is not none { fail refuse(word, "is a second opening for one petal count") }
     number = digits.to_int() else fail refuse(word, "isn't a whole percentage")
     @opening = Percent.of(number) else fail refuse(word, "isn't from 0% to 100%")
+  } else if word.lower_ascii().strip_suffix("mm") is some(digits) {
+    if @width is not none { fail refuse(word, "is a second width for one petal count") }
+    @width = parse_width(digits)
+      else fail refuse(word, "isn't a width in whole millimeters, from 1mm to 100000mm")
   } else if word.strip_prefix("choice=") is some(digits) {
     if @choice is not none { fail refuse(word, "is a second choice for one petal count") }
     number = digits.to_int() else fail refuse(word, "needs a number, as in choice=2")
@@ -58,7 +67,8 @@ fn Request.add_word(edit self, word: Str) {
   } else {
     pen = parse_pen(word) else fail refuse(
       word,
-      "isn't a petal count, an opening such as 30%, pointed, rounded, looped or a pen's color",
+      "isn't a petal count, an opening such as 30%, a width such as 70mm, "
+        + "pointed, rounded, looped or a pen's color",
     )
     @pens.push(pen)
   }

@@ -18,6 +18,18 @@ test summary {
   "12 choice=1 choice=2"   => "choice=2 is a second choice for one petal count"
 }
 
+test "a width may be in capitals, and is described after the opening" {
+  expect summary("12 70mm 30% looped red 5 1MM blue 6 100000Mm gold")
+    == "12 petals, looped tips, 30% opening, 70 mm wide: red; 5 petals, 1 mm wide: blue; "
+      + "6 petals, 100000 mm wide: gold"
+}
+
+test "a request has one width, in whole millimeters" {
+  word = each("0mm", "70.5mm", "100001MM", "-70mm", "mm", "99999999999999999999mm")
+  expect summary("12 {word}") == "{word} isn't a width in whole millimeters, from 1mm to 100000mm"
+  expect summary("12 70mm red 70MM") == "70MM is a second width for one petal count"
+}
+
 // Things that she might type between commas or spaces, and whether each has a digit at either end.
 table Piece | typed: Str | has_digit_first: Bool | has_digit_last: Bool {
   count     | "12"       | true                  | true

@@ -15,20 +15,30 @@ const pointed_loop_radius = 0.01
 // A ring, a wheel and one of its holes.
 pub data Rosette { pair: Pair, hole: Hole, scale: Scale }
 
-// The radius of the circle that the wheel's center follows. Like the other lengths, it's in
+// The radius of the circle that the wheel's center follows. Like the other radii, it's in
 // millimeters.
 pub fn Rosette.orbit(self) -> F64 { @scale.radius(@pair.ring - @pair.wheel) }
 
 pub fn Rosette.outer_radius(self) -> F64 { @orbit() + @hole.radius() }
 
+// The diameters of the circles that the wheel's center follows, and that the hole follows around
+// it. Like the other exact lengths, they're in the scale's parts of a millimeter.
+fn Rosette.exact_orbit(self) -> Int { (@pair.ring - @pair.wheel) * @scale.diameter.units }
+fn Rosette.exact_swing(self) -> Int { 2 * @scale.teeth * @hole.distance.units }
+
+pub fn Rosette.exact_width(self) -> Int { @exact_orbit() + @exact_swing() }
+
+// The width of the blank center.
+pub fn Rosette.exact_center(self) -> Int { (@exact_orbit() - @exact_swing()).abs() }
+
+// The width as it's printed, to the nearest millimeter.
+pub fn Rosette.width(self) -> Int {
+  (2 * @exact_width() + @scale.parts_per_mm()) / (2 * @scale.parts_per_mm())
+}
+
 // The width of the blank center, as a share of the flower's width, to the nearest percent.
 pub fn Rosette.opening(self) -> Percent {
-  // Both lengths are multiplied up to whole numbers, so that the rounding is exact.
-  orbit = (@pair.ring - @pair.wheel) * @scale.diameter.units
-  hole = 2 * @scale.teeth * @hole.distance.units
-  inner = (orbit - hole).abs()
-  outer = orbit + hole
-  (200 * inner + outer) / (2 * outer)
+  (200 * @exact_center() + @exact_width()) / (2 * @exact_width())
 }
 
 // The curve's radius of curvature at a tip, as a share of the flower's radius.

@@ -32,6 +32,21 @@ test "the opening is a percentage for gears of any size" (rosette: Rosette) {
   expect (F64(rosette.opening()) - 100.0 * inner / rosette.outer_radius()).abs() < 0.500001
 }
 
+test "the width is the drawing's, to the nearest millimeter" (rosette: Rosette) {
+  expect "{rosette.width()}" == (2.0 * rosette.outer_radius()).to_fixed(0)
+}
+
+test "half a millimeter of width rounds up" {
+  (distance, width) = each((1224, 64), (1225, 65))
+  rosette = Rosette {
+    pair: Pair { ring: 96, wheel: 56 },
+    hole: Hole { number: 1, distance: Millimeters.units(distance) },
+    scale: Scale { teeth: 96, diameter: 96 },
+  }
+
+  expect rosette.width() == width
+}
+
 // The radius of the circle through a tip and the points just beside it, as a share of the flower's.
 fn measured_tip_radius(setup: Setup) -> F64 {
   (_, tip) = setup.pen(0.0)
