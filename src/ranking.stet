@@ -96,6 +96,13 @@ fn petals_off(rosette: Rosette, request: Request) -> Int {
   (rosette.pair.petals() - request.petals).abs()
 }
 
+// The combinations that come nearest to the requested petals, in the box's order.
+pub fn nearest_in_box(owned: Inventory, request: Request) -> List<Rosette> {
+  all = combinations(owned)
+  nearest = all.min_by(rosette => petals_off(rosette, request)) else return []
+  all.filter(rosette => petals_off(rosette, request) == petals_off(nearest, request))
+}
+
 // How far a combination is from a request, with what matters most first. Less is better.
 data Misfit {
   tips: Int,
@@ -134,11 +141,8 @@ proof fn misfit_follows_the_order(a: Rosette, b: Rosette, request: Request, pinn
 pub fn rank(owned: Inventory, request: Request, pinned_ring: Teeth?) -> List<Rosette> {
   claim is_ranking(result, owned, request, pinned_ring)
 
-  all = combinations(owned)
-  nearest = all.min_by(rosette => petals_off(rosette, request)) else return []
-  var ranked = all.filter(rosette => petals_off(rosette, request) == petals_off(nearest, request))
+  var ranked = nearest_in_box(owned, request)
   ranked.sort_by(rosette => misfit(rosette, request, pinned_ring))
-  prove every listed in ranked { petals_off(listed, request) == petals_off(nearest, request) }
   prove every i in 0..ranked.size {
     every j in i + 1..ranked.size {
       misfit(ranked[i], request, pinned_ring) <= misfit(ranked[j], request, pinned_ring)

@@ -15,6 +15,7 @@ pub data Request {
   tips: Tips? = none,
   choice: Positive? = none,
   pens: List<Pen> = [],
+  is_inside: Bool = false,  // It goes in the blank center of the next request.
 }
 
 pub data BadWord { word: Text, reason: Text }
