@@ -34,6 +34,7 @@ Each request is a petal count, followed by any of these:
 | `pointed`, `rounded`, `looped` | The kind of tips |
 | `red gold '#08c'` | One layer for each pen, by a CSS color's name or hex code |
 | `choice=2` | The second combination in the ranking, in place of the first |
+| `inside` | This request's layers go within the blank center of the next request's |
 
 A comma with a digit directly before it and a digit directly after it is a mistake, since `12,5` could
 be one number or two. So `12,5%`, `1,200`, `12,24` and `#c03,30%` are refused, and no sheet is made or
@@ -49,8 +50,24 @@ many of the request's pens get a starting tooth of their own, by the points off 
 millimeters off the width, by not needing a change of ring, by nearness to a 20% opening, and by fewer
 laps. An opening or a width that you didn't ask for counts as 0.
 
-It exits with 1 if no wheel fits a ring or there's no such choice, with 2 for a mistake in the
-request or the box, and with 3 if it can't write its output.
+It exits with 1 if no wheel fits a ring, there's no such choice or the layers can't be nested, with 2
+for a mistake in the request or the box, and with 3 if it can't write its output.
+
+## Nesting layers
+
+    tmp/main examples/box.txt 12 looped crimson orange inside 24 pointed navy
+
+One combination fits inside another if it's at least 2 mm narrower than the other's blank center, by
+the exact measurements. Requests may form a chain, as in `8 inside 16 inside 24`. The last request
+can't say `inside`, and requests outside a chain may still cross it.
+
+Requests are settled in order, so the inner one has the first say. Each ranking lists only the
+combinations that go around the one drawn before it and leave some way to finish the chain, and
+`choice` goes by that list. A narrower inner layer leaves the outer one more choices, so if the outer
+one isn't what you wanted, give the inner one a smaller width, as in `12 60mm inside 24 pointed`.
+
+A petal count is never changed to make something fit. If no combinations make the chain, you're told
+the first link that can't be made, and no sheet is made or changed.
 
 ## Before you draw
 - A wheel that's only a few teeth smaller than its ring may jam.

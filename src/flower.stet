@@ -1,6 +1,7 @@
 // Turns the requests into a flower: a combination for each, and a staggered layer for each pen.
 import ./gears { Teeth }
 import ./inventory { Inventory }
+import ./nesting { BrokenLink, Space }
 import ./ranking { fits_better, is_in_box, is_ranking, rank }
 import ./request { Pen, Request }
 import ./rosette { Rosette }
@@ -14,7 +15,10 @@ pub data Layer { request: Frozen<Request>, rosette: Rosette, pen: Pen, start: In
 
 pub data Flower { picks: List<Pick>, layers: List<Layer> }
 
-pub type Refusal = nothing_fits | no_such_choice(request: Request, choices: Int)
+pub type Refusal =
+  | nothing_fits
+  | no_such_choice(request: Request, choices: Int)
+  | cant_nest(BrokenLink)
 
 pub fn Pick.rosette(self) -> read Rosette { @ranked[@chosen] }
 
@@ -109,7 +113,7 @@ pub spec fn retraces_only_if_forced(layers: [Layer]) -> Bool {
   }
 }
 
-fn pick(owned: Inventory, request: Request, pinned_ring: Teeth?) -> Pick {
+fn pick(owned: Inventory, request: Request, pinned_ring: Teeth?, space: Space) -> Pick {
   claim if fails and request.choice is none {
     every other: Rosette { not is_in_box(owned, other) }
   }
@@ -124,7 +128,8 @@ fn pick(owned: Inventory, request: Request, pinned_ring: Teeth?) -> Pick {
     is_nearest_in_box(owned, result.rosette(), result.request.petals)
   }
 
-  ranked = rank(owned, request, pinned_ring)
+  var ranked = rank(owned, request, pinned_ring)
+  ranked.retain(rosette => space.holds(rosette))
   if ranked.is_empty() { fail Refusal.nothing_fits }
   choice = request.choice else 1
   if choice > ranked.size { fail Refusal.no_such_choice(request, ranked.size) }
@@ -237,9 +242,20 @@ pub fn design(owned: Inventory, requests: [Request]) -> Flower {
   claim if succeeds { is_staggered(result.layers) }
   claim if succeeds { retraces_only_if_forced(result.layers) }
 
+  outer_centers = nesting.outer_centers(owned, requests)
   var picks = List<Pick>(), layers = List<Layer>()
-  for request in requests {
-    picked = pick(owned, request, picks.last().map(previous => previous.rosette().pair.ring))
+  for index, request in requests {
+    pinned_ring = picks.last().map(previous => previous.rosette().pair.ring)
+    var space = Space { outer_center: outer_centers[index] }
+    if picks.last() is some(previous) and previous.request.is_inside {
+      space.inner = previous.rosette()
+    }
+
+    picked = pick(owned, request, pinned_ring, space) catch :nothing_fits {
+      link = nesting.first_broken_link(owned, requests) else fail Refusal.nothing_fits
+      fail Refusal.cant_nest(link)
+    }
+
     layers.append(picked.unstaggered_layers())
     picks.push(picked)
   }

@@ -33,6 +33,7 @@ claim before io.save_or_print(target, _) {
 //   pointed, rounded, looped   the kind of tips
 //   red gold ...               a pen's color for each layer
 //   choice=2                   to draw the second best combination
+//   inside                     to go in the next request's blank center
 //
 // For example: flower box.txt 12 looped 30% red gold 24 pointed navy -o flower.svg
 data Options {
@@ -73,6 +74,8 @@ fn design(owned: Inventory, requests: [Request]) -> Flower {
       :nothing_fits => "the box has no wheel that fits inside one of its rings"
       :no_such_choice(asked, choices) =>
         "the box has only {choices.with_noun("choice", "choices")} for {asked.description()}"
+      :cant_nest(link) => "{link.inner.with_noun("petal", "petals")} can't go inside {link.outer}: that takes a blank "
+        + "center of {link.needed_center} mm, and the widest is {link.widest_center} mm"
     })
   }
 }

@@ -42,21 +42,69 @@ test "a request prints its ranking and its steps" with scenarios {
 type Wishes = List<Wish> where 1 <= it.size <= 4
 type Top = Int where 1 <= it <= 40
 
+fn check_against_plain(owned: Inventory, wishes: [Wish], top: Top) {
+  with_box(() => {
+    write_file("box", boxes.listing(owned))
+    ran = run_command("box {plain.command_words(wishes)} --top {top} -o a.svg")
+    if plain.report(owned, wishes, top, plain.starts_in(ran.stdout)) is some(lines) {
+      expect ran.exit_code == 0 and plain.outline(ran.stdout) == lines
+      expect card_words(read_file("a.svg") else "") == step_words(ran.stdout)
+    } else {
+      expect ran.exit_code == 1 and ran.stdout == "" and read_file("a.svg") is none
+      if wishes.all(wish => wish.choice is none) {
+        no_gears = "the box has no wheel that fits inside one of its rings"
+        expect ran == refused(1, plain.broken_link(owned, wishes) else no_gears)
+      }
+    }
+  })
+}
+
 test "the report agrees with a plain version, and the sheet has the same steps" (
   sample: SampleBox,
   wishes: Wishes,
   top: Top,
 ) with scenarios {
-  with_box(() => {
-    write_file("box", boxes.listing(sample.contents()))
-    ran = run_command("box {plain.command_words(wishes)} --top {top} -o a.svg")
-    if plain.report(sample.contents(), wishes, top, plain.starts_in(ran.stdout)) is some(lines) {
-      expect ran.exit_code == 0 and plain.outline(ran.stdout) == lines
-      expect card_words(read_file("a.svg") else "") == step_words(ran.stdout)
-    } else {
-      expect ran.exit_code == 1 and ran.stdout == "" and read_file("a.svg") is none
-    }
-  })
+  check_against_plain(sample.contents(), wishes.map(wish => Wish { ..wish, is_inside: false }), top)
+}
+
+// At least the first wish is inside another, and the last one isn't.
+fn chained(take wishes: List<Wish>, last: Wish) -> List<Wish> {
+  wishes[0].is_inside = true
+  wishes + [Wish { ..last, is_inside: false }]
+}
+
+test "nested requests agree with the plain version, in any box" (
+  sample: SampleBox,
+  wishes: Wishes,
+  last: Wish,
+) with scenarios {
+  first_choices = chained(wishes, last).map(wish => Wish { ..wish, choice: none })
+  check_against_plain(sample.contents(), first_choices, 40)
+}
+
+// Few generated boxes can make a long chain, but this one draws each count at many widths.
+const roomy_box = """
+  scale 7 teeth 9.31 mm
+  ring 12
+  ring 24
+  ring 48
+  ring 96
+  ring 192
+  wheel 2 holes 1.1 0.4
+  wheel 4 holes 2.3 0.9
+  wheel 8 holes 4.9 2.2 0.5
+  wheel 16 holes 9.7 4.1 1
+  wheel 22 holes 13 3.3
+  wheel 32 holes 19.5 8
+  wheel 44 holes 27 11.25
+  """
+
+test "long chains and their choices agree with the plain version" (
+  wishes: Wishes,
+  last: Wish,
+  top: Top,
+) with scenarios {
+  check_against_plain(inventory.parse(roomy_box), chained(wishes, last), top)
 }
 
 // The words beside the pictures on a sheet's cards.
@@ -320,11 +368,47 @@ test "a width steers the ranking, and a layer that misses it says so" with scena
   })
 }
 
+test "a chain that can't be made is explained, and no sheet is made or changed" with scenarios {
+  out = each("", "-o -", "-o new.svg", "-o old.svg")
+  lengths = "that takes a blank center of 80 mm, and the widest is 40 mm"
+  with_box(() => {
+    write_file("box", two_ring_box)
+    write_file("old.svg", "old")
+    expect run_command("box 8 {each("", "choice=9")} inside 16 inside 12 {out}")
+      == refused(1, "16 petals can't go inside 12: {lengths}")
+    expect read_file("new.svg") is none and read_file("old.svg") == "old"
+  })
+}
+
+test "a broken link has the counts that were asked for, and lengths rounded apart" with scenarios {
+  lengths = "that takes a blank center of 48 mm, and the widest is 46 mm"
+  with_box(() => {
+    write_file("box", "scale 96 teeth 96 mm\nring 96\nwheel 84 holes 16.55\nwheel 30 holes 12 9.51")
+    expect run_command("box 8 inside 17") == refused(1, "8 petals can't go inside 17: {lengths}")
+  })
+}
+
+test "a choice in a chain goes by the shorter list" with scenarios {
+  asked = "16 petals, 70 mm wide, around the one before, inside the next"
+  with_box(() => {
+    write_file("box", two_ring_box)
+    expect run_command("box 8 inside 16 70mm choice=2 inside 24")
+      == refused(1, "the box has only 1 choice for {asked}")
+  })
+}
+
+test "the last request has nothing to go inside" with scenarios {
+  with_box(() => {
+    expect run_command("box 24 pointed 12 looped inside")
+      == refused(2, "'inside' needs a petal count after it, as in 12 inside 24")
+  })
+}
+
 test "a request that the box can't meet exits with 1" with scenarios {
   with_box(() => {
     expect run_command("box 12 choice=3") == refused(1, "the box has only 2 choices for 12 petals")
     write_file("bare", "scale 96 teeth 96 mm\nring 96")
-    expect run_command("bare 12")
+    expect run_command("bare {each("12", "12 inside 24")}")
       == refused(1, "the box has no wheel that fits inside one of its rings")
   })
 }
@@ -333,7 +417,7 @@ test "the help explains the box and the requests" with scenarios {
   with_box(() => {
     help = run_command("--help").stdout
     expect help.contains("wheel 40 holes") and help.contains("choice=2")
-    expect help.contains("70mm")
+    expect help.contains("70mm") and help.contains("\ninside  ")
   })
 }
 

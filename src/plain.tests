@@ -16,6 +16,7 @@ pub data Wish {
   width: Width?,
   choice: Choice?,
   pens: PenCount,
+  is_inside: Bool,
 }
 
 data Combination {
@@ -27,6 +28,8 @@ data Combination {
   opening: Int,
   width: Int,
   tips: Tips,
+  nearest: F64,  // how near the pen comes to the ring's center, in millimeters
+  furthest: F64,
 }
 
 // A combination that's been drawn, and the ring's teeth at which it has its tips.
@@ -43,6 +46,7 @@ pub fn command_words(wishes: [Wish]) -> Text {
     if wish.opening is some(opening) { words.push("{opening}%") }
     if wish.width is some(width) { words.push("{width}mm") }
     if wish.choice is some(choice) { words.push("choice={choice}") }
+    if wish.is_inside { words.push("inside") }
     for at in 0..wish.pens { words.push(pen(layers + at)) }
     layers += wish.pens
   }
@@ -68,7 +72,20 @@ fn combinations(owned: Inventory) -> List<Combination> {
 
         tips = Rosette { pair: Pair { ring, wheel: wheel.teeth }, hole, scale: owned.scale }.tips()
         petals = laps * ring / wheel.teeth
-        all.push(Combination { ring, wheel: wheel.teeth, hole, petals, laps, opening, width, tips })
+        nearest = F64((orbit - arm).abs()) / F64(200 * owned.scale.teeth)
+        furthest = F64(orbit + arm) / F64(200 * owned.scale.teeth)
+        all.push(Combination {
+          ring,
+          wheel: wheel.teeth,
+          hole,
+          petals,
+          laps,
+          opening,
+          width,
+          tips,
+          nearest,
+          furthest,
+        })
       }
     }
   }
@@ -76,10 +93,48 @@ fn combinations(owned: Inventory) -> List<Combination> {
   all
 }
 
-// Sorts are stable, so the last one matters most, and ties keep the box's order.
-fn ranking(all: [Combination], wish: Wish, ring_on_paper: Int?) -> List<Combination> {
+fn with_nearest_petals(all: [Combination], wish: Wish) -> List<Combination> {
   off = all.map(it => (it.petals - wish.petals).abs()).min() else return []
-  var ranked = all.filter(it => (it.petals - wish.petals).abs() == off)
+  all.filter(it => (it.petals - wish.petals).abs() == off)
+}
+
+// Far more than a float's error, and far less than any two lengths differ by.
+const hair = 1e-9
+
+fn fits(inner: Combination, outer: Combination) -> Bool {
+  outer.nearest - inner.furthest > 1.0 - hair
+}
+
+// The combinations for the first wish that leave some way to finish its chain.
+fn finishing(all: [Combination], wishes: [Wish]) -> List<Combination> {
+  own = with_nearest_petals(all, wishes[0])
+  if not wishes[0].is_inside { return own }
+  outers = finishing(all, wishes[1..])
+  own.filter(it => outers.any(outer => fits(it, outer)))
+}
+
+// What's said of the first link that can't be made, if there is one.
+pub fn broken_link(owned: Inventory, wishes: [Wish]) -> Text? {
+  var inners = List<Combination>()
+  for at, wish in wishes {
+    own = with_nearest_petals(combinations(owned), wish)
+    is_around = at > 0 and wishes[at - 1].is_inside
+    usable = own.filter(it => not is_around or inners.any(inner => fits(inner, it)))
+    if usable.is_empty() {
+      needed = (2.0 * (try inners.min_by(it => it.furthest)).furthest + 2.0 - hair).ceil()
+      widest = (2.0 * (try own.max_by(it => it.nearest)).nearest + hair).floor()
+      return "{wishes[at - 1].petals.with_noun("petal", "petals")} can't go inside {wish.petals}: "
+        + "that takes a blank center of {needed} mm, and the widest is {widest} mm"
+    }
+
+    inners = usable
+  }
+
+  none
+}
+
+// Sorts are stable, so the last one matters most, and ties keep the box's order.
+fn ranking(take ranked: List<Combination>, wish: Wish, ring_on_paper: Int?) -> List<Combination> {
   ranked.sort_by(it => it.laps)
   ranked.sort_by(it => (it.opening - 20).abs())
   if ring_on_paper is some(ring) { ranked.sort_by(it => it.ring != ring) }
@@ -94,11 +149,13 @@ fn ranking(all: [Combination], wish: Wish, ring_on_paper: Int?) -> List<Combinat
   ranked
 }
 
-fn ranking_lines(ranked: [Combination], wish: Wish, top: Int) -> List<Text> {
+fn ranking_lines(ranked: [Combination], wish: Wish, is_around: Bool, top: Int) -> List<Text> {
   var title = wish.petals.with_noun("petal", "petals")
   if wish.tips is some(tips) { title.add(", {tips.name} tips") }
   if wish.opening is some(opening) { title.add(", {opening}% opening") }
   if wish.width is some(width) { title.add(", {width} mm wide") }
+  if is_around { title.add(", around the one before") }
+  if wish.is_inside { title.add(", inside the next") }
   var lines: List<Text> = [
     "{title} ({ranked.size.with_noun("choice", "choices")})",
     "choice ring wheel hole petals laps opening width tips",
@@ -180,10 +237,12 @@ fn card_lines(used: Combination, wish: Wish, start: Int, before: [Drawn]) -> Lis
 pub fn report(owned: Inventory, wishes: [Wish], top: Int, starts: [Int]) -> List<Text>? {
   all = combinations(owned)
   var lines = List<Text>(), picks = List<Combination>()
-  for wish in wishes {
-    ranked = ranking(all, wish, picks.last()?.ring)
+  for at, wish in wishes {
+    is_around = at > 0 and wishes[at - 1].is_inside
+    usable = finishing(all, wishes[at..]).filter(it => not is_around or fits(picks[at - 1], it))
+    ranked = ranking(usable, wish, picks.last()?.ring)
     picks.push(try ranked.get((wish.choice else 1) - 1))
-    lines.append(ranking_lines(ranked, wish, top))
+    lines.append(ranking_lines(ranked, wish, is_around, top))
   }
 
   expect starts.size == wishes.sum(wish => wish.pens)

@@ -16,6 +16,7 @@ pub data Request {
   choice: Positive? = none,
   pens: List<Pen> = [],
   is_inside: Bool = false,  // It goes in the blank center of the next request.
+  is_around: Bool = false,  // The request before it goes in its blank center.
 }
 
 pub data BadWord { word: Text, reason: Text }
@@ -33,6 +34,8 @@ pub fn Request.description(self) -> Text {
   if @tips is some(tips) { parts.push("{tips.name} tips") }
   if @opening is some(opening) { parts.push("{opening}% opening") }
   if @width is some(width) { parts.push("{width} mm wide") }
+  if @is_around { parts.push("around the one before") }
+  if @is_inside { parts.push("inside the next") }
   parts.join(", ")
 }
 
@@ -43,6 +46,8 @@ fn parse_pen(word: Str) -> Pen? {
 }
 
 fn parse_width(digits: Str) -> Width? { Width.of(try digits.to_int()) }
+
+fn says_inside(word: Str) -> Bool { word.equals_no_case_ascii("inside") }
 
 fn refuse(word: Str, reason: Str) -> BadWord { BadWord { word, reason } }
 
@@ -65,11 +70,14 @@ fn Request.add_word(edit self, word: Str) {
     }
 
     @tips = tips
+  } else if says_inside(word) {
+    if @is_inside { fail refuse(word, "is said twice for one petal count") }
+    @is_inside = true
   } else {
     pen = parse_pen(word) else fail refuse(
       word,
       "isn't a petal count, an opening such as 30%, a width such as 70mm, "
-        + "pointed, rounded, looped or a pen's color",
+        + "pointed, rounded, looped, inside or a pen's color",
     )
     @pens.push(pen)
   }
@@ -129,16 +137,21 @@ pub fn parse(text: Str) -> List<Request> {
 
   check_commas(text)
 
-  var requests = List<Request>()
+  var requests = List<Request>(), last_inside = ""
   for word in text.replace(",", " ").words() {
     if word.to_int() is some(number) {
       petals = Positive.of(number) else fail refuse(word, "is too few petals")
-      requests.push(Request { petals })
+      requests.push(Request { petals, is_around: requests.last()?.is_inside else false })
     } else {
       edit request = requests.last()
         else fail refuse(word, "needs a petal count before it, as in 12 looped 30% red")
       request.add_word(word)
+      if says_inside(word) { last_inside = word }
     }
+  }
+
+  if requests.last() is some(last) and last.is_inside {
+    fail refuse(last_inside, "needs a petal count after it, as in 12 inside 24")
   }
 
   lend_pens(edit requests)

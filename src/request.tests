@@ -30,6 +30,20 @@ test "a request has one width, in whole millimeters" {
   expect summary("12 70mm red 70MM") == "70MM is a second width for one petal count"
 }
 
+test "inside may be in capitals, and anywhere after its petal count" {
+  expect summary("8 INSIDE 40mm red 16 blue inside 24 gold 5 navy")
+    == "8 petals, 40 mm wide, inside the next: red; "
+      + "16 petals, around the one before, inside the next: blue; "
+      + "24 petals, around the one before: gold; 5 petals: navy"
+}
+
+test "inside is said once, between two petal counts" {
+  expect summary("8 inside red Inside 16") == "Inside is said twice for one petal count"
+  expect summary("inside 16").starts_with("inside needs a petal count before it")
+  expect summary("8 inside 16 INSIDE red")
+    == "INSIDE needs a petal count after it, as in 12 inside 24"
+}
+
 // Things that she might type between commas or spaces, and whether each has a digit at either end.
 table Piece | typed: Str | has_digit_first: Bool | has_digit_last: Bool {
   count     | "12"       | true                  | true
