@@ -11,7 +11,8 @@ import ./stagger
 pub data Pick { request: Request, ranked: List<Rosette>, chosen: Size } where chosen < ranked.size
 
 // `start` is the ring tooth at which the first tip is drawn, counted clockwise from the top.
-pub data Layer { request: Frozen<Request>, rosette: Rosette, pen: Pen, start: Int }
+// If the layer is inside the next request, `outer` is the position of that request's first layer.
+pub data Layer { request: Frozen<Request>, rosette: Rosette, pen: Pen, start: Int, outer: Int? }
 
 pub data Flower { picks: List<Pick>, layers: List<Layer> }
 
@@ -136,12 +137,13 @@ fn pick(owned: Inventory, request: Request, pinned_ring: Teeth?, space: Space) -
   Pick { request, ranked, chosen: choice - 1 }
 }
 
-fn Pick.unstaggered_layers(self) -> List<Layer> {
+fn Pick.unstaggered_layers(self, layers_before: Size) -> List<Layer> {
   claim result.map(layer => layer.job()) == @jobs()
   claim result.map(layer => layer.pen) == @request.pens
 
   request = Frozen.of(@request)
-  @request.pens.map(pen => Layer { request, rosette: @rosette(), pen, start: 0 })
+  outer = if @request.is_inside { some(layers_before + @request.pens.size) } else { none }
+  @request.pens.map(pen => Layer { request, rosette: @rosette(), pen, start: 0, outer })
 }
 
 fn staggered(take layers: List<Layer>) -> List<Layer> {
@@ -256,7 +258,7 @@ pub fn design(owned: Inventory, requests: [Request]) -> Flower {
       fail Refusal.cant_nest(link)
     }
 
-    layers.append(picked.unstaggered_layers())
+    layers.append(picked.unstaggered_layers(layers.size))
     picks.push(picked)
   }
 

@@ -178,7 +178,13 @@ fn tip_teeth(used: Combination, start: Int) -> Set<Int> {
 }
 
 // Also expects that the layer shares no tip with a like one, unless every tooth has a tip already.
-fn card_lines(used: Combination, wish: Wish, start: Int, before: [Drawn]) -> List<Text> {
+fn card_lines(
+  used: Combination,
+  wish: Wish,
+  start: Int,
+  before: [Drawn],
+  next_layer: Int,
+) -> List<Text> {
   own = tip_teeth(used, start)
   var taken = Set<Int>()
   for it in before {
@@ -192,6 +198,7 @@ fn card_lines(used: Combination, wish: Wish, start: Int, before: [Drawn]) -> Lis
     "Layer {before.size + 1}: {pen(before.size)} pen",
     "{used.petals} petals, {used.tips.name} tips, {used.opening}% opening, {used.width} mm wide",
   ]
+  if wish.is_inside { lines[1].add(", inside layer {next_layer}") }
   if used.petals != wish.petals {
     wanted = wish.petals.with_noun("petal", "petals")
     lines.push("! Substitute: nothing in your box draws {wanted}. The nearest is {used.petals}.")
@@ -248,9 +255,10 @@ pub fn report(owned: Inventory, wishes: [Wish], top: Int, starts: [Int]) -> List
   expect starts.size == wishes.sum(wish => wish.pens)
   var drawn = List<Drawn>()
   for at, used in picks {
+    next_layer = 1 + wishes[..at + 1].sum(wish => wish.pens)
     for _ in 0..wishes[at].pens {
       start = starts[drawn.size]
-      lines.append(card_lines(used, wishes[at], start, drawn))
+      lines.append(card_lines(used, wishes[at], start, drawn, next_layer))
       drawn.push(Drawn { used, tip_teeth: tip_teeth(used, start) })
     }
   }

@@ -165,3 +165,25 @@ test "following each card draws its pictures, in any box at any scale" (
   requests = request.parse("{first} {opening}% red blue {second} looped green")
   check_by_following(draw(design(inventory.parse(boxes.listing(owned)), requests)), owned)
 }
+
+// How far from the ring's center the pen is, at points all along one petal.
+fn radii(setup: Setup) -> List<F64> {
+  List.filled_by(24, step => distance(setup.pen(F64(setup.wheel * step) / 24.0), (0.0, 0.0)))
+}
+
+type Width = Int where 1 <= it <= 150
+
+test "following the cards leaves a millimeter of paper around the inner layers" (
+  first: FewPetals,
+  second: FewPetals,
+  width: Width,
+) {
+  // Whether it's right to refuse a chain is tested in main.tests.
+  svg = sheet_for("{first} {width}mm red blue inside {second} green") catch :cant_nest(_) { return }
+  owned = inventory.parse(sample.utf8_lossy())
+  check_by_following(svg, owned)
+  expect svg.count(", inside layer 3<") == 2
+
+  lines = svg.split_text("<g class='card'").list()[1..].map(card => radii(follow(card, owned)))
+  for inner in lines[0] + lines[1] { expect lines[2].all(outer => outer - inner > 1.0 - 1e-9) }
+}
