@@ -1,8 +1,8 @@
 // Turns the requests into a flower: a combination for each, and a staggered layer for each pen.
 import ./gears { Teeth }
 import ./inventory { Inventory }
-import ./nesting { BrokenLink, Space }
-import ./ranking { fits_better, is_in_box, is_ranking, rank }
+import ./nesting { BrokenLink, Space, can_finish, fits_inside, is_choice, makes_chains }
+import ./ranking { fits_better, is_in_box, is_in_order, is_nearest_in_box, rank }
 import ./request { Pen, Request }
 import ./rosette { Rosette }
 import ./stagger
@@ -31,41 +31,21 @@ pub fn is_substitute(rosette: Rosette, request: Request) -> Bool {
   rosette.pair.petals() != request.petals
 }
 
-// The combination is in the box, and none there comes nearer to the requested petals.
-pub spec fn is_nearest_in_box(owned: Inventory, rosette: Rosette, petals: Int) -> Bool {
-  is_in_box(owned, rosette) and every other: Rosette {
-    if is_in_box(owned, other) {
-      (rosette.pair.petals() - petals).abs() <= (other.pair.petals() - petals).abs()
-    }
-  }
-}
-
-// The pick holds the request's ranking, and draws the choice that was asked for, or else the first.
-pub spec fn is_pick_for(
-  picked: Pick,
-  owned: Inventory,
-  request: Request,
-  pinned_ring: Teeth?,
-) -> Bool {
+// The pick has its choices in order, and draws the one that was asked for, or else the first.
+pub spec fn is_pick_for(picked: Pick, request: Request, pinned_ring: Teeth?) -> Bool {
   picked.request == request
-    and is_ranking(picked.ranked, owned, request, pinned_ring)
+    and is_in_order(picked.ranked, request, pinned_ring)
     and picked.chosen + 1 == (request.choice else 1)
-}
-
-pub spec fn is_best_in_box(
-  owned: Inventory,
-  rosette: Rosette,
-  request: Request,
-  pinned_ring: Teeth?,
-) -> Bool {
-  every other: Rosette {
-    if is_in_box(owned, other) { not fits_better(other, rosette, request, pinned_ring) }
-  }
 }
 
 // The ring that's on the paper when the request at `index` is reached.
 pub spec fn ring_before(picks: [Pick], index: Int) -> Teeth? {
   if 0 < index <= picks.size { picks[index - 1].rosette().pair.ring } else { none }
+}
+
+// The combination that was drawn just before the request at `index`.
+pub spec fn drawn_before(picks: [Pick], index: Int) -> Rosette? {
+  if 0 < index <= picks.size { picks[index - 1].rosette() } else { none }
 }
 
 // What a layer draws, and for which request: all of it but its start.
@@ -114,24 +94,69 @@ pub spec fn retraces_only_if_forced(layers: [Layer]) -> Bool {
   }
 }
 
-fn pick(owned: Inventory, request: Request, pinned_ring: Teeth?, space: Space) -> Pick {
-  claim if fails and request.choice is none {
+// Settles the request at `index`. `previous` is the combination that was drawn before it.
+fn pick(
+  owned: Inventory,
+  requests: [Request],
+  index: Size,
+  previous: Rosette?,
+  outer_center: Int?,
+) -> Pick {
+  require index < requests.size
+  proved require nesting.is_outer_center(outer_center, owned, requests, index)
+  proved require if index > 0 {
+    previous is some(drawn)
+      and drawn.scale == owned.scale
+      and can_finish(owned, requests, index - 1, drawn)
+  }
+
+  claim if fails :nothing_fits {
     every other: Rosette { not is_in_box(owned, other) }
   }
 
-  claim fails == ((request.choice else 1) > rank(owned, request, pinned_ring).size)
-  claim if succeeds { is_pick_for(result, owned, request, pinned_ring) }
-  claim if succeeds and request.choice is none {
-    is_best_in_box(owned, result.rosette(), request, pinned_ring)
+  claim if fails :cant_nest(_) {
+    every drawn: List<Rosette> { not makes_chains(drawn, owned, requests) }
+  }
+
+  claim fails
+    == ((requests[index].choice else 1) > rank(owned, requests[index], previous?.pair.ring)
+      .count(other => is_choice(other, owned, requests, index, previous)))
+  claim if fails :no_such_choice(_, _) { requests[index].choice is not none }
+  claim if fails and requests.all(request => not request.is_inside) {
+    (requests[index].choice else 1) > rank(owned, requests[index], none).size
+  }
+
+  claim if succeeds { is_pick_for(result, requests[index], previous?.pair.ring) }
+  claim if succeeds {
+    is_choice(result.rosette(), owned, requests, index, previous)
   }
 
   claim if succeeds {
-    is_nearest_in_box(owned, result.rosette(), result.request.petals)
+    every other: Rosette {
+      result.ranked.has(other) == is_choice(other, owned, requests, index, previous)
+    }
   }
 
-  var ranked = rank(owned, request, pinned_ring)
+  request = requests[index]
+  inner = if index > 0 and requests[index - 1].is_inside { previous } else { none }
+  space = Space { inner, outer_center }
+  var ranked = rank(owned, request, previous?.pair.ring)
+  prove every other in ranked {
+    space.holds(other) == is_choice(other, owned, requests, index, previous)
+  }
+
   ranked.retain(rosette => space.holds(rosette))
-  if ranked.is_empty() { fail Refusal.nothing_fits }
+  if ranked.is_empty() {
+    prove every other: Rosette { not is_choice(other, owned, requests, index, previous) }
+    prove not (index > 0 and requests[index - 1].is_inside)
+    prove every drawn: List<Rosette> { not makes_chains(drawn, owned, requests) } by {
+      nesting.each_can_finish(drawn, owned, requests, index)
+    }
+
+    link = nesting.first_broken_link(owned, requests) else fail Refusal.nothing_fits
+    fail Refusal.cant_nest(link)
+  }
+
   choice = request.choice else 1
   if choice > ranked.size { fail Refusal.no_such_choice(request, ranked.size) }
   Pick { request, ranked, chosen: choice - 1 }
@@ -184,29 +209,70 @@ proof fn counts_agree(layers: [Layer], patterns: [stagger.Pattern], layer: Layer
 }
 
 pub fn design(owned: Inventory, requests: [Request]) -> Flower {
-  // Unless a particular choice is asked for, it only fails if no wheel fits in any ring.
-  claim if fails and requests.all(request => request.choice is none) {
+  // Each refusal is true. Unless a particular choice is asked for, it only fails if no wheel fits
+  // in any ring, or no combinations make the chains.
+  claim if fails :nothing_fits {
     every other: Rosette { not is_in_box(owned, other) }
   }
 
-  // It only ever fails for a choice that's beyond the end of its ranking.
-  claim if fails {
+  claim if fails :cant_nest(_) {
+    every drawn: List<Rosette> { not makes_chains(drawn, owned, requests) }
+  }
+
+  claim if fails :no_such_choice(_, _) { requests.any(request => request.choice is not none) }
+
+  // With no chain, it only ever fails for a choice that's beyond the end of its ranking.
+  claim if fails and requests.all(request => not request.is_inside) {
     any request in requests { (request.choice else 1) > rank(owned, request, none).size }
   }
 
   claim if succeeds {
     result.picks.size == requests.size and every i, request in requests {
-      is_pick_for(result.picks[i], owned, request, ring_before(result.picks, i))
+      is_pick_for(result.picks[i], request, ring_before(result.picks, i))
     }
   }
 
-  // Unless she asked for another choice, she owns nothing that would have suited her better.
   claim if succeeds {
     every i, picked in result.picks {
-      if picked.request.choice is none {
-        is_best_in_box(owned, picked.rosette(), picked.request, ring_before(result.picks, i))
+      every other: Rosette {
+        picked.ranked.has(other)
+          == is_choice(other, owned, requests, i, drawn_before(result.picks, i))
       }
     }
+  }
+
+  // Unless she asked for another choice, none would have suited her better.
+  claim if succeeds {
+    every i, picked in result.picks {
+      every other: Rosette {
+        if picked.request.choice is none
+            and is_choice(other, owned, requests, i, drawn_before(result.picks, i)) {
+          not fits_better(other, picked.rosette(), picked.request, ring_before(result.picks, i))
+        }
+      }
+    }
+  }
+
+  // What's inside never comes within 1 mm of what's around it.
+  claim if succeeds {
+    every i in 1..result.picks.size {
+      if requests[i - 1].is_inside {
+        fits_inside(result.picks[i - 1].rosette(), result.picks[i].rosette())
+      }
+    }
+  }
+
+  // Nor does it come that near to anything further out in its chain.
+  claim if succeeds {
+    every j in 0..result.picks.size {
+      every i in 0..j {
+        if every k in i..j { requests[k].is_inside } {
+          fits_inside(result.picks[i].rosette(), result.picks[j].rosette())
+        }
+      }
+    }
+  } by {
+    nesting.fits_all_the_way_out(result.picks.map(picked => picked.rosette()), i, j)
   }
 
   // There's a layer for each pen, in the order asked, and it draws its own request's pick.
@@ -246,18 +312,9 @@ pub fn design(owned: Inventory, requests: [Request]) -> Flower {
 
   outer_centers = nesting.outer_centers(owned, requests)
   var picks = List<Pick>(), layers = List<Layer>()
-  for index, request in requests {
-    pinned_ring = picks.last().map(previous => previous.rosette().pair.ring)
-    var space = Space { outer_center: outer_centers[index] }
-    if picks.last() is some(previous) and previous.request.is_inside {
-      space.inner = previous.rosette()
-    }
-
-    picked = pick(owned, request, pinned_ring, space) catch :nothing_fits {
-      link = nesting.first_broken_link(owned, requests) else fail Refusal.nothing_fits
-      fail Refusal.cant_nest(link)
-    }
-
+  for index, outer_center in outer_centers {
+    previous = picks.last().map(last => last.rosette())
+    picked = pick(owned, requests, index, previous, outer_center)
     layers.append(picked.unstaggered_layers(layers.size))
     picks.push(picked)
   }

@@ -32,6 +32,10 @@ fn wheel_step(layer: Layer) -> Text {
 }
 
 fn warnings(flower: Flower, index: Size) -> List<Text> {
+  require index < flower.layers.size
+  claim result.any(warning => warning.starts_with("Substitute:"))
+    == is_substitute(flower.layers[index].rosette, flower.layers[index].request)
+
   layer = flower.layers[index]
   var notes = List<Text>()
   if is_substitute(layer.rosette, layer.request) {

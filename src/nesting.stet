@@ -1,7 +1,7 @@
 // Fits one request's layers within the blank center of the next's. Requests that are linked by
 // `inside` form a chain.
 import ./inventory { Inventory }
-import ./ranking { nearest_in_box }
+import ./ranking { is_in_box, is_nearest_in_box, nearest_in_box }
 import ./request { Positive, Request }
 import ./rosette { Rosette }
 
@@ -16,6 +16,79 @@ pub data Space { inner: Rosette? = none, outer_center: Int? = none }
 // millimeters.
 pub data BrokenLink { inner: Positive, outer: Positive, needed_center: Int, widest_center: Int }
 
+// The inner pen, at its furthest from the ring's center, is at least 1 mm short of the outer pen at
+// its nearest. It's written from the box's measurements, so that a slip in the code's lengths can't
+// change the rule too.
+pub spec fn fits_inside(inner: Rosette, outer: Rosette) -> Bool {
+  one_mm = 200 * inner.scale.teeth
+  inner_orbit = (inner.pair.ring - inner.pair.wheel) * inner.scale.diameter.units
+  outer_orbit = (outer.pair.ring - outer.pair.wheel) * outer.scale.diameter.units
+  inner_arm = 2 * inner.scale.teeth * inner.hole.distance.units
+  outer_arm = 2 * outer.scale.teeth * outer.hole.distance.units
+  inner.scale == outer.scale and inner_orbit + inner_arm + one_mm <= (outer_orbit - outer_arm).abs()
+}
+
+// If `rosette` is drawn for the request at `index`, there's some way to draw the rest of its chain.
+pub spec fn can_finish(
+  owned: Inventory,
+  requests: [Request],
+  index: Int,
+  rosette: Rosette,
+) -> Bool {
+  decreases requests.size - index
+
+  if not (0 <= index < requests.size - 1 and requests[index].is_inside) { return true }
+  any next: Rosette {
+    is_nearest_in_box(owned, next, requests[index + 1].petals)
+      and fits_inside(rosette, next)
+      and can_finish(owned, requests, index + 1, next)
+  }
+}
+
+// Some combination for the request at `index` leaves a way to draw the rest of its chain.
+pub spec fn can_start(owned: Inventory, requests: [Request], index: Int) -> Bool {
+  requests.get(index) is some(request) and any first: Rosette {
+    is_nearest_in_box(owned, first, request.petals) and can_finish(owned, requests, index, first)
+  }
+}
+
+// The combination is one of the choices for the request at `index`, once `previous` has been drawn.
+pub spec fn is_choice(
+  rosette: Rosette,
+  owned: Inventory,
+  requests: [Request],
+  index: Int,
+  previous: Rosette?,
+) -> Bool {
+  request = requests.get(index) else return false
+  is_around = index > 0 and requests[index - 1].is_inside
+  is_nearest_in_box(owned, rosette, request.petals)
+    and (not is_around or (previous is some(inner) and fits_inside(inner, rosette)))
+    and can_finish(owned, requests, index, rosette)
+}
+
+// These combinations, one for each request, have the nearest petal counts and make every chain.
+pub spec fn makes_chains(drawn: [Rosette], owned: Inventory, requests: [Request]) -> Bool {
+  drawn.size == requests.size and every i in 0..drawn.size {
+    is_nearest_in_box(owned, drawn[i], requests[i].petals)
+      and if i > 0 and requests[i - 1].is_inside { fits_inside(drawn[i - 1], drawn[i]) }
+  }
+}
+
+// What fits in this blank center is just what leaves a way to finish the chain.
+pub spec fn is_outer_center(
+  center: Int?,
+  owned: Inventory,
+  requests: [Request],
+  index: Int,
+) -> Bool {
+  every rosette: Rosette {
+    if rosette.scale == owned.scale {
+      Space { outer_center: center }.holds(rosette) == can_finish(owned, requests, index, rosette)
+    }
+  }
+}
+
 fn center_needed_for(inner: Rosette) -> Int {
   inner.exact_width() + clearance * inner.scale.parts_per_mm()
 }
@@ -26,14 +99,31 @@ pub fn Space.holds(self, rosette: Rosette) -> Bool {
 }
 
 fn candidates(owned: Inventory, request: Request, space: Space) -> List<Rosette> {
+  claim every rosette: Rosette {
+    result.has(rosette)
+      == (is_nearest_in_box(owned, rosette, request.petals) and space.holds(rosette))
+  }
+
   nearest_in_box(owned, request).filter(rosette => space.holds(rosette))
 }
 
 // For each request that's inside the next, the widest blank center that the next can have and still
 // finish the chain. It's 0 if the chain can't be finished, since nothing fits in that.
 pub fn outer_centers(owned: Inventory, requests: [Request]) -> List<Int?> {
+  claim result.size == requests.size
+  claim every i in 0..requests.size { is_outer_center(result[i], owned, requests, i) }
+
   var centers = List<Int?>.filled(requests.size, none)
   for outer in reverse 1..requests.size {
+    invariant centers.size == requests.size
+    invariant every i in 0..requests.size {
+      if i < outer - 1 {
+        centers[i] is none
+      } else {
+        is_outer_center(centers[i], owned, requests, i)
+      }
+    }
+
     if not requests[outer - 1].is_inside { continue }
     usable = candidates(owned, requests[outer], Space { outer_center: centers[outer] })
     centers[outer - 1] = usable.map(rosette => rosette.exact_center()).max() else 0
@@ -45,8 +135,41 @@ pub fn outer_centers(owned: Inventory, requests: [Request]) -> List<Int?> {
 // Builds each chain outward from its narrowest combinations, which leave the most choices. Returns
 // none if every chain can be made, or if the box has no combinations at all.
 pub fn first_broken_link(owned: Inventory, requests: [Request]) -> BrokenLink? {
+  claim if result is not none {
+    every drawn: List<Rosette> { not makes_chains(drawn, owned, requests) }
+  }
+
+  claim if result is not none { requests.any(request => request.is_inside) }
+  claim if result is none and any other: Rosette { is_in_box(owned, other) } {
+    every i in 0..requests.size - 1 {
+      if requests[i].is_inside { can_start(owned, requests, i) }
+    }
+  }
+
   var space = Space {}
   for index in 1..requests.size {
+    invariant every drawn: List<Rosette> {
+      if makes_chains(drawn, owned, requests) and index <= drawn.size {
+        space.holds(drawn[index - 1])
+      }
+    }
+
+    invariant space.outer_center is none
+    invariant if space.inner is some(last) {
+      last.scale == owned.scale and any next: Rosette {
+        is_nearest_in_box(owned, next, requests[index - 1].petals) and fits_inside(last, next)
+      }
+    }
+
+    // The links so far can all be made, so long as the last of them can go on.
+    invariant if space.inner is not none { index >= 2 and requests[index - 2].is_inside }
+    invariant if space.inner is none
+        or (space.inner is some(last) and can_finish(owned, requests, index - 2, last)) {
+      every i in 0..index - 1 {
+        if requests[i].is_inside { can_start(owned, requests, i) }
+      }
+    }
+
     inner = requests[index - 1]
     outer = requests[index]
     if not inner.is_inside {
@@ -68,4 +191,24 @@ pub fn first_broken_link(owned: Inventory, requests: [Request]) -> BrokenLink? {
   }
 
   none
+}
+
+// Each combination in a whole chain leaves a way to finish it: the ones that follow.
+pub proof fn each_can_finish(drawn: [Rosette], owned: Inventory, requests: [Request], index: Int) {
+  require 0 <= index < requests.size
+  decreases requests.size - index
+  claim if makes_chains(drawn, owned, requests) { can_finish(owned, requests, index, drawn[index]) }
+
+  if index + 1 < requests.size { each_can_finish(drawn, owned, requests, index + 1) }
+}
+
+// A blank center is no wider than its layer, so what fits in it fits in the next one out too.
+pub proof fn fits_all_the_way_out(drawn: [Rosette], inner: Int, outer: Int) {
+  require 0 <= inner < outer < drawn.size
+  decreases outer
+  claim if every i in inner..outer { fits_inside(drawn[i], drawn[i + 1]) } {
+    fits_inside(drawn[inner], drawn[outer])
+  }
+
+  if inner < outer - 1 { fits_all_the_way_out(drawn, inner, outer - 1) }
 }

@@ -15,6 +15,15 @@ pub spec fn is_in_box(owned: Inventory, rosette: Rosette) -> Bool {
     }
 }
 
+// The combination is in the box, and none there comes nearer to the requested petals.
+pub spec fn is_nearest_in_box(owned: Inventory, rosette: Rosette, petals: Int) -> Bool {
+  is_in_box(owned, rosette) and every other: Rosette {
+    if is_in_box(owned, other) {
+      (rosette.pair.petals() - petals).abs() <= (other.pair.petals() - petals).abs()
+    }
+  }
+}
+
 // The order that README.md gives, with what matters most first. It's written apart from `misfit`,
 // so that a slip there can't change the rule too.
 pub spec fn fits_better(a: Rosette, b: Rosette, request: Request, pinned_ring: Teeth?) -> Bool {
@@ -76,11 +85,13 @@ pub spec fn is_ranking(
     }
   }
 
-  is_in_order = every i in 0..ranked.size {
+  is_owned and is_complete and is_in_order(ranked, request, pinned_ring)
+}
+
+pub spec fn is_in_order(ranked: [Rosette], request: Request, pinned_ring: Teeth?) -> Bool {
+  every i in 0..ranked.size {
     every j in i + 1..ranked.size { not fits_better(ranked[j], ranked[i], request, pinned_ring) }
   }
-
-  is_owned and is_complete and is_in_order
 }
 
 fn combinations(owned: Inventory) -> List<Rosette> {
@@ -98,6 +109,14 @@ fn petals_off(rosette: Rosette, request: Request) -> Int {
 
 // The combinations that come nearest to the requested petals, in the box's order.
 pub fn nearest_in_box(owned: Inventory, request: Request) -> List<Rosette> {
+  claim every rosette: Rosette {
+    result.has(rosette) == is_nearest_in_box(owned, rosette, request.petals)
+  }
+
+  claim if result.is_empty() {
+    every other: Rosette { not is_in_box(owned, other) }
+  }
+
   all = combinations(owned)
   nearest = all.min_by(rosette => petals_off(rosette, request)) else return []
   all.filter(rosette => petals_off(rosette, request) == petals_off(nearest, request))
@@ -140,6 +159,9 @@ proof fn misfit_follows_the_order(a: Rosette, b: Rosette, request: Request, pinn
 // the layer before left on the paper.
 pub fn rank(owned: Inventory, request: Request, pinned_ring: Teeth?) -> List<Rosette> {
   claim is_ranking(result, owned, request, pinned_ring)
+  claim every rosette: Rosette {
+    result.has(rosette) == is_nearest_in_box(owned, rosette, request.petals)
+  }
 
   var ranked = nearest_in_box(owned, request)
   ranked.sort_by(rosette => misfit(rosette, request, pinned_ring))
