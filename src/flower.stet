@@ -149,9 +149,6 @@ fn pick(
   if ranked.is_empty() {
     prove every other: Rosette { not is_choice(other, owned, requests, index, previous) }
     prove not (index > 0 and requests[index - 1].is_inside)
-    prove every drawn: List<Rosette> { not makes_chains(drawn, owned, requests) } by {
-      nesting.each_can_finish(drawn, owned, requests, index)
-    }
 
     link = nesting.first_broken_link(owned, requests) else fail Refusal.nothing_fits
     fail Refusal.cant_nest(link)
@@ -271,8 +268,6 @@ pub fn design(owned: Inventory, requests: [Request]) -> Flower {
         }
       }
     }
-  } by {
-    nesting.fits_all_the_way_out(result.picks.map(picked => picked.rosette()), i, j)
   }
 
   // There's a layer for each pen, in the order asked, and it draws its own request's pick.

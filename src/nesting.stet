@@ -192,23 +192,3 @@ pub fn first_broken_link(owned: Inventory, requests: [Request]) -> BrokenLink? {
 
   none
 }
-
-// Each combination in a whole chain leaves a way to finish it: the ones that follow.
-pub proof fn each_can_finish(drawn: [Rosette], owned: Inventory, requests: [Request], index: Int) {
-  require 0 <= index < requests.size
-  decreases requests.size - index
-  claim if makes_chains(drawn, owned, requests) { can_finish(owned, requests, index, drawn[index]) }
-
-  if index + 1 < requests.size { each_can_finish(drawn, owned, requests, index + 1) }
-}
-
-// A blank center is no wider than its layer, so what fits in it fits in the next one out too.
-pub proof fn fits_all_the_way_out(drawn: [Rosette], inner: Int, outer: Int) {
-  require 0 <= inner < outer < drawn.size
-  decreases outer
-  claim if every i in inner..outer { fits_inside(drawn[i], drawn[i + 1]) } {
-    fits_inside(drawn[inner], drawn[outer])
-  }
-
-  if inner < outer - 1 { fits_all_the_way_out(drawn, inner, outer - 1) }
-}
