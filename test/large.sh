@@ -23,3 +23,14 @@ END
 grep -qF 'roll 9,999 laps' out
 [ "$(grep -c '^Layer ' out)" = 101 ]
 [ "$(tail -n 1 huge.svg)" = '</svg>' ]
+
+# A chain of 100 requests, each with hundreds of combinations: far too many to try every way.
+{
+  echo 'scale 1 teeth 10 mm'
+  seq 10 10 2000 | sed 's/^/ring /'
+  seq 1 200 | sed 's/.*/wheel & holes 4 2/'
+} > deep.txt
+chain=$(yes '10 100000mm inside' | head -n 99)
+"$PROGRAM" deep.txt $chain 10 -o deep.svg > out
+[ "$(grep -c ', inside layer ' out)" = 99 ]
+[ "$(grep -c "class='card'" deep.svg)" = 100 ]
