@@ -1,15 +1,19 @@
 # Notes
 
 ## Open questions
-None.
+- What should `--ring` do when only another ring draws the petals, as with `18 --ring 96`? The ticket
+  doesn't say. A substitute from ring 96 would break rule 3, and a swap would break rule 12. So for now
+  it's refused with exit code 1, and the message names a ring that can. The same goes for a substitute
+  whose nearest count is only on another ring.
 
 ## Rules that must always hold
 1. The petals and laps that I'm told are exactly what my gears draw: the line closes on that lap, and
    no sooner.
 2. I'm only told to use rings, wheels and holes that are in my box, and the wheel fits in the ring.
 3. If my box can draw the petals that I asked for, I get them. If it can't, I get the nearest count,
-   and it's labeled as a substitute. The count is never changed to make one layer fit inside another.
-4. No combination is ranked above one that fits my request better.
+   and it's labeled as a substitute. The count is never changed to make one layer fit inside another,
+   or to stay on one ring.
+4. No combination is ranked above one that fits my request better, with or without `--ring`.
 5. Layers start on whole teeth, and one never lands on top of another while there's a tooth to spare.
 6. The picture shows what I'll get by following the instructions.
 7. My list of gears is never overwritten.
@@ -17,7 +21,10 @@ None.
 9. A layer that's inside another never touches it: there's at least 1 mm of blank paper between them,
    all the way around.
 10. I'm told that a chain can't be made only when no combinations with the nearest petal counts make it.
+    With `--ring`, only that ring's combinations count, and the message names the ring.
 11. Requests with no width and no `inside` get the same report and sheet as before those words came.
+12. With `--ring`, every combination that's listed or drawn is on that ring.
+13. Without `--ring`, every report and sheet is the same as before that option came.
 
 ## Other rules
 - A gear has 1 to 10,000 teeth, and a length is 0.01 to 100,000 mm. So a hole at a wheel's very
@@ -45,14 +52,18 @@ None.
   width is more than 5 mm off, in that order.
 - A width is compared with a combination's as that's printed, but `inside` goes by exact measurements.
 - If two petal counts are equally near to a request's, a chain may use either.
-- A heading, and the message for a `choice` that doesn't exist, give the width, `around the one before`
-  and `inside the next`, in that order after the opening.
+- A heading, and the message for a `choice` that doesn't exist, give the width, `around the one before`,
+  `inside the next` and `on ring 144`, in that order after the opening.
 - A nested layer's summary names the first layer of the next request.
 - A chain that can't be made is refused at its first such link, by the counts that were asked for. The
   blank center that it takes is 2 mm more than the narrowest inner combination that goes around the
-  chain before it, rounded up. The outer request's widest is rounded down.
+  chain before it, rounded up. The outer request's widest is rounded down. With `--ring`, both lengths
+  go by that ring's combinations.
 - Of several requests that can't be met, the first is reported. A chain that can't be made comes ahead
   of any `choice` in it.
+- A ring that isn't in the box is reported ahead of any request that can't be met.
+- If `--ring` can't draw a request's petals, the message names the box's first ring that can. In a
+  chain, that comes ahead of the request's own links and of any `choice`, but after an earlier link.
 - A second width or `inside` in one request is a mistake, and so is `inside` in the last request.
 - Only `-o -` leaves out the report. With `-o /dev/stdout`, it's printed after the sheet.
 - The sheet's flower is scaled to fill the page, and its caption gives the real width.
