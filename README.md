@@ -75,7 +75,7 @@ the first link that can't be made, and no sheet is made or changed.
 - A layer with a very large opening is little more than a circle, whatever its tips are called.
 - The gap between nested layers is measured between the middles of their lines, so a broad pen takes
   some of it. The sheet's lines don't shrink with a very large flower, so they may hide a narrow gap.
- another, its steps say so, and a different `choice` may give it a line of its
+- When a layer retraces another, its steps say so, and a different `choice` may give it a line of its
   own.
 
 ## What's proved, and what's tested
