@@ -42,7 +42,7 @@ changed. Use a whole number, or put a space after the comma. Every other comma i
 a space, as in `12, 24`, `12,red,blue` and `25%,24`. The name of the box or the sheet may have any comma.
 
 `-o FILE` saves the sheet, and `-o -` prints only the sheet. `--top N` lists N combinations for each
-request, in place of five.
+request, in place of five. `--ring 144` draws the whole flower on ring 144.
 
 The petal count comes first. If nothing in your box draws it, you get the nearest count, labeled as a
 substitute, as in `tmp/main examples/box.txt 13`. Combinations are then ranked by their tips, by how
@@ -50,8 +50,9 @@ many of the request's pens get a starting tooth of their own, by the points off 
 millimeters off the width, by not needing a change of ring, by nearness to a 20% opening, and by fewer
 laps. An opening or a width that you didn't ask for counts as 0.
 
-It exits with 1 if no wheel fits a ring, there's no such choice or the layers can't be nested, with 2
-for a mistake in the request or the box, and with 3 if it can't write its output.
+It exits with 1 if no wheel fits a ring, there's no such choice, the layers can't be nested, or the ring
+that you asked for isn't in the box or can't draw the petals. It exits with 2 for a mistake in the
+request, an option or the box, and with 3 if it can't write its output.
 
 ## Nesting layers
 
@@ -68,6 +69,17 @@ one isn't what you wanted, give the inner one a smaller width, as in `12 60mm in
 
 A petal count is never changed to make something fit. If no combinations make the chain, you're told
 the first link that can't be made, and no sheet is made or changed.
+
+## Staying on one ring
+
+    tmp/main examples/box.txt 12 looped red 24 pointed 50% navy --ring 144
+
+Swapping rings means finding the center again. With `--ring` and a tooth count from 1 to 10000, each
+ranking lists only that ring's combinations, in their usual order. `choice` goes by that shorter list,
+and chains are made from it.
+
+A petal count is never changed to stay on the ring. If only another ring draws your petals, or the
+nearest count to them, you're told of a ring that does, and no sheet is made or changed.
 
 ## Before you draw
 - A wheel that's only a few teeth smaller than its ring may jam.

@@ -2,7 +2,7 @@
 import ./gears { Teeth }
 import ./inventory { Inventory }
 import ./nesting { BrokenLink, Space, can_finish, fits_inside, is_choice, makes_chains }
-import ./ranking { fits_better, is_in_box, is_in_order, is_nearest_in_box, rank }
+import ./ranking { eligible, fits_better, is_in_box, is_in_order, is_nearest_in_box, rank }
 import ./request { Pen, Request }
 import ./rosette { Rosette }
 import ./stagger
@@ -18,6 +18,8 @@ pub data Flower { picks: List<Pick>, layers: List<Layer> }
 
 pub type Refusal =
   | nothing_fits
+  | no_such_ring(Teeth)
+  | not_on_ring(request: Request, ring: Teeth, elsewhere: Rosette)
   | no_such_choice(request: Request, choices: Int)
   | cant_nest(BrokenLink)
 
@@ -94,6 +96,20 @@ pub spec fn retraces_only_if_forced(layers: [Layer]) -> Bool {
   }
 }
 
+// Says why the first request that has no eligible combination has none.
+fn why_not_drawn(owned: Inventory, requests: [Request]) -> Refusal {
+  for request in requests {
+    ring = request.ring else continue
+    if not owned.rings.has(ring) { return :no_such_ring(ring) }
+    if eligible(owned, request).is_empty()
+        and ranking.nearest_in_box(owned, request).first() is some(elsewhere) {
+      return :not_on_ring(request, ring, elsewhere)
+    }
+  }
+
+  :nothing_fits
+}
+
 // Settles the request at `index`. `previous` is the combination that was drawn before it.
 fn pick(
   owned: Inventory,
@@ -150,7 +166,8 @@ fn pick(
     prove every other: Rosette { not is_choice(other, owned, requests, index, previous) }
     prove not (index > 0 and requests[index - 1].is_inside)
 
-    link = nesting.first_broken_link(owned, requests) else fail Refusal.nothing_fits
+    if eligible(owned, request).is_empty() { fail why_not_drawn(owned, requests) }
+    link = nesting.first_broken_link(owned, requests) else fail why_not_drawn(owned, requests)
     fail Refusal.cant_nest(link)
   }
 

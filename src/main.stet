@@ -4,10 +4,13 @@
 import cli
 import io
 import system
-import ./flower { Flower }
+import ./flower { Flower, is_substitute }
+import ./gears { Teeth }
 import ./instructions
 import ./inventory { Inventory }
+import ./nesting { BrokenLink }
 import ./request { Positive, Request }
+import ./rosette { Rosette }
 import ./sheet
 
 // The list of gears is never overwritten. The program has one way to change a file, and only uses
@@ -40,6 +43,7 @@ data Options {
   box: cli.File,
   words: List<Text>,
   out: cli.FileOrDash?,  // where to save the SVG sheet, or - to print only that
+  ring: Teeth?,          // draw the whole flower on the ring with this many teeth
   top: Positive = 5,     // how many combinations to list for each request
 }
 
@@ -48,8 +52,8 @@ Options is cli.Cli { box as "BOX", words as "REQUEST", out as "-o --out FILE" }
 // The ways that a run can fail. Each one holds the message for the user.
 type Failure = not_in_box(Text) | bad_input(Text) | write_failed(Text)
 
-fn read_requests(words: [Text]) -> List<Request> {
-  requests = request.parse(words.join(" ")) catch bad {
+fn read_requests(words: [Text], ring: Teeth?) -> List<Request> {
+  requests = request.parse(words.join(" "), ring) catch bad {
     fail Failure.bad_input("'{bad.word}' {bad.reason}")
   }
 
@@ -68,14 +72,30 @@ fn read_box(path: Path, name: Str) -> Inventory {
   }
 }
 
+// Says that the nearest petal count takes another ring, which `elsewhere` is on.
+fn wrong_ring_message(asked: Request, ring: Teeth, elsewhere: Rosette) -> Text {
+  wanted = asked.petals.with_noun("petal", "petals")
+  other = "but ring {elsewhere.pair.ring} can"
+  if not is_substitute(elsewhere, asked) { return "ring {ring} can't draw {wanted}, {other}" }
+  "nothing in your box draws {wanted}. The nearest is {elsewhere.pair.petals()}, "
+    + "which ring {ring} can't draw, {other}"
+}
+
+fn broken_link_message(link: BrokenLink) -> Text {
+  on_ring = if link.ring is some(ring) { " on ring {ring}" } else { "" }
+  "{link.inner.with_noun("petal", "petals")} can't go inside {link.outer}{on_ring}: that takes a "
+    + "blank center of {link.needed_center} mm, and the widest is {link.widest_center} mm"
+}
+
 fn design(owned: Inventory, requests: [Request]) -> Flower {
   flower.design(owned, requests) catch refusal {
     fail Failure.not_in_box(match refusal {
       :nothing_fits => "the box has no wheel that fits inside one of its rings"
+      :no_such_ring(ring) => "the box has no ring {ring}"
+      :not_on_ring(asked, ring, elsewhere) => wrong_ring_message(asked, ring, elsewhere)
       :no_such_choice(asked, choices) =>
         "the box has only {choices.with_noun("choice", "choices")} for {asked.description()}"
-      :cant_nest(link) => "{link.inner.with_noun("petal", "petals")} can't go inside {link.outer}: that takes a blank "
-        + "center of {link.needed_center} mm, and the widest is {link.widest_center} mm"
+      :cant_nest(link) => broken_link_message(link)
     })
   }
 }
@@ -108,7 +128,7 @@ fn run(options: Options) {
   claim before instructions.report(shown, _) { flower.design returned shown }
   claim before sheet.draw(shown) { flower.design returned shown }
 
-  requests = read_requests(options.words)
+  requests = read_requests(options.words, options.ring)
   designed = design(read_box(options.box.path(), options.box.text()), requests)
   if options.out is some(out) {
     path = out.path() else return print(sheet.draw(designed))

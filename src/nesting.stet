@@ -1,7 +1,8 @@
 // Fits one request's layers within the blank center of the next's. Requests that are linked by
 // `inside` form a chain.
+import ./gears { Teeth }
 import ./inventory { Inventory }
-import ./ranking { is_in_box, is_nearest_in_box, nearest_in_box }
+import ./ranking { can_draw, eligible, is_eligible }
 import ./request { Positive, Request }
 import ./rosette { Rosette }
 
@@ -13,8 +14,14 @@ const clearance = 2
 pub data Space { inner: Rosette? = none, outer_center: Int? = none }
 
 // Two requests that can't be nested, by the counts that were asked for. The blank centers are in
-// millimeters.
-pub data BrokenLink { inner: Positive, outer: Positive, needed_center: Int, widest_center: Int }
+// millimeters, and go by `ring` if one was asked for.
+pub data BrokenLink {
+  inner: Positive,
+  outer: Positive,
+  ring: Teeth? = none,
+  needed_center: Int,
+  widest_center: Int,
+}
 
 // The inner pen, at its furthest from the ring's center, is at least 1 mm short of the outer pen at
 // its nearest. It's written from the box's measurements, so that a slip in the code's lengths can't
@@ -39,7 +46,7 @@ pub spec fn can_finish(
 
   if not (0 <= index < requests.size - 1 and requests[index].is_inside) { return true }
   any next: Rosette {
-    is_nearest_in_box(owned, next, requests[index + 1].petals)
+    is_eligible(owned, next, requests[index + 1])
       and fits_inside(rosette, next)
       and can_finish(owned, requests, index + 1, next)
   }
@@ -48,7 +55,7 @@ pub spec fn can_finish(
 // Some combination for the request at `index` leaves a way to draw the rest of its chain.
 pub spec fn can_start(owned: Inventory, requests: [Request], index: Int) -> Bool {
   requests.get(index) is some(request) and any first: Rosette {
-    is_nearest_in_box(owned, first, request.petals) and can_finish(owned, requests, index, first)
+    is_eligible(owned, first, request) and can_finish(owned, requests, index, first)
   }
 }
 
@@ -62,15 +69,15 @@ pub spec fn is_choice(
 ) -> Bool {
   request = requests.get(index) else return false
   is_around = index > 0 and requests[index - 1].is_inside
-  is_nearest_in_box(owned, rosette, request.petals)
+  is_eligible(owned, rosette, request)
     and (not is_around or (previous is some(inner) and fits_inside(inner, rosette)))
     and can_finish(owned, requests, index, rosette)
 }
 
-// These combinations, one for each request, have the nearest petal counts and make every chain.
+// These combinations, one for each request, are all eligible and make every chain.
 pub spec fn makes_chains(drawn: [Rosette], owned: Inventory, requests: [Request]) -> Bool {
   drawn.size == requests.size and every i in 0..drawn.size {
-    is_nearest_in_box(owned, drawn[i], requests[i].petals)
+    is_eligible(owned, drawn[i], requests[i])
       and if i > 0 and requests[i - 1].is_inside { fits_inside(drawn[i - 1], drawn[i]) }
   }
 }
@@ -100,11 +107,10 @@ pub fn Space.holds(self, rosette: Rosette) -> Bool {
 
 fn candidates(owned: Inventory, request: Request, space: Space) -> List<Rosette> {
   claim every rosette: Rosette {
-    result.has(rosette)
-      == (is_nearest_in_box(owned, rosette, request.petals) and space.holds(rosette))
+    result.has(rosette) == (is_eligible(owned, rosette, request) and space.holds(rosette))
   }
 
-  nearest_in_box(owned, request).filter(rosette => space.holds(rosette))
+  eligible(owned, request).filter(rosette => space.holds(rosette))
 }
 
 // For each request that's inside the next, the widest blank center that the next can have and still
@@ -133,14 +139,14 @@ pub fn outer_centers(owned: Inventory, requests: [Request]) -> List<Int?> {
 }
 
 // Builds each chain outward from its narrowest combinations, which leave the most choices. Returns
-// none if every chain can be made, or if the box has no combinations at all.
+// none if every chain can be made, or if it first comes to a request with nothing eligible.
 pub fn first_broken_link(owned: Inventory, requests: [Request]) -> BrokenLink? {
   claim if result is not none {
     every drawn: List<Rosette> { not makes_chains(drawn, owned, requests) }
   }
 
   claim if result is not none { requests.any(request => request.is_inside) }
-  claim if result is none and any other: Rosette { is_in_box(owned, other) } {
+  claim if result is none and every request in requests { can_draw(owned, request) } {
     every i in 0..requests.size - 1 {
       if requests[i].is_inside { can_start(owned, requests, i) }
     }
@@ -157,7 +163,7 @@ pub fn first_broken_link(owned: Inventory, requests: [Request]) -> BrokenLink? {
     invariant space.outer_center is none
     invariant if space.inner is some(last) {
       last.scale == owned.scale and any next: Rosette {
-        is_nearest_in_box(owned, next, requests[index - 1].petals) and fits_inside(last, next)
+        is_eligible(owned, next, requests[index - 1]) and fits_inside(last, next)
       }
     }
 
@@ -178,12 +184,13 @@ pub fn first_broken_link(owned: Inventory, requests: [Request]) -> BrokenLink? {
     }
 
     narrowest = try candidates(owned, inner, space).min_by(rosette => rosette.exact_width())
-    roomiest = try nearest_in_box(owned, outer).max_by(rosette => rosette.exact_center())
+    roomiest = try eligible(owned, outer).max_by(rosette => rosette.exact_center())
     space = Space { inner: narrowest }
     if not space.holds(roomiest) {
       return BrokenLink {
         inner: inner.petals,
         outer: outer.petals,
+        ring: outer.ring,
         needed_center: center_needed_for(narrowest).ceil_div(owned.scale.parts_per_mm()),
         widest_center: roomiest.exact_center() / owned.scale.parts_per_mm(),
       }

@@ -24,6 +24,19 @@ pub spec fn is_nearest_in_box(owned: Inventory, rosette: Rosette, petals: Int) -
   }
 }
 
+pub spec fn is_on_ring(rosette: Rosette, request: Request) -> Bool {
+  request.ring is none or request.ring == rosette.pair.ring
+}
+
+// Asking for a ring only leaves combinations out. The nearest count is still the whole box's.
+pub spec fn is_eligible(owned: Inventory, rosette: Rosette, request: Request) -> Bool {
+  is_nearest_in_box(owned, rosette, request.petals) and is_on_ring(rosette, request)
+}
+
+pub spec fn can_draw(owned: Inventory, request: Request) -> Bool {
+  any rosette: Rosette { is_eligible(owned, rosette, request) }
+}
+
 // The order that README.md gives, with what matters most first. It's written apart from `misfit`,
 // so that a slip there can't change the rule too.
 pub spec fn fits_better(a: Rosette, b: Rosette, request: Request, pinned_ring: Teeth?) -> Bool {
@@ -67,20 +80,21 @@ pub spec fn fits_better(a: Rosette, b: Rosette, request: Request, pinned_ring: T
 }
 
 // What's listed is in the box, and nothing there comes nearer to the requested petals. Whatever
-// comes as near is listed too, and none is above one that fits better.
+// comes as near is listed too, unless it's on the wrong ring, and none is above one that fits
+// better.
 pub spec fn is_ranking(
   ranked: [Rosette],
   owned: Inventory,
   request: Request,
   pinned_ring: Teeth?,
 ) -> Bool {
-  is_owned = every listed in ranked { is_in_box(owned, listed) }
+  is_owned = every listed in ranked { is_in_box(owned, listed) and is_on_ring(listed, request) }
   is_complete = every other: Rosette {
     if is_in_box(owned, other) {
-      not ranked.is_empty() and every listed in ranked {
+      (request.ring is not none or not ranked.is_empty()) and every listed in ranked {
         off = (listed.pair.petals() - request.petals).abs()
         other_off = (other.pair.petals() - request.petals).abs()
-        off < other_off or (off == other_off and ranked.has(other))
+        off < other_off or (off == other_off and ranked.has(other) == is_on_ring(other, request))
       }
     }
   }
@@ -122,6 +136,15 @@ pub fn nearest_in_box(owned: Inventory, request: Request) -> List<Rosette> {
   all.filter(rosette => petals_off(rosette, request) == petals_off(nearest, request))
 }
 
+// Those of them that are on the request's ring, if it has one.
+pub fn eligible(owned: Inventory, request: Request) -> List<Rosette> {
+  claim every rosette: Rosette { result.has(rosette) == is_eligible(owned, rosette, request) }
+
+  var nearest = nearest_in_box(owned, request)
+  if request.ring is some(ring) { nearest.retain(rosette => rosette.pair.ring == ring) }
+  nearest
+}
+
 // How far a combination is from a request, with what matters most first. Less is better.
 data Misfit {
   tips: Int,
@@ -155,15 +178,13 @@ proof fn misfit_follows_the_order(a: Rosette, b: Rosette, request: Request, pinn
   }
 }
 
-// Returns the combinations with the nearest petal count, best first. `pinned_ring` is the ring that
-// the layer before left on the paper.
+// Returns the eligible combinations, best first. `pinned_ring` is the ring that the layer before
+// left on the paper.
 pub fn rank(owned: Inventory, request: Request, pinned_ring: Teeth?) -> List<Rosette> {
   claim is_ranking(result, owned, request, pinned_ring)
-  claim every rosette: Rosette {
-    result.has(rosette) == is_nearest_in_box(owned, rosette, request.petals)
-  }
+  claim every rosette: Rosette { result.has(rosette) == is_eligible(owned, rosette, request) }
 
-  var ranked = nearest_in_box(owned, request)
+  var ranked = eligible(owned, request)
   ranked.sort_by(rosette => misfit(rosette, request, pinned_ring))
   prove every i in 0..ranked.size {
     every j in i + 1..ranked.size {

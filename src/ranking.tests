@@ -60,3 +60,13 @@ test "a wheel has to be smaller than its ring" {
   expect ranked("ring 40; wheel 40 holes 5; wheel 60 holes 5", "2") == ""
   expect ranked("", "2") == ""
 }
+
+test "asking for a ring leaves out the others, and keeps the whole box's nearest count" {
+  // Ring 96 draws 12 and 16 petals, and ring 144 draws 18 and 24.
+  owned =
+    inventory.parse("scale 96 teeth 192 mm\nring 96\nring 144\nwheel 30 holes 9\nwheel 40 holes 9")
+  (words, ring, expected) =
+    each(("17", 96, "16"), ("17", 144, "18"), ("18", 96, ""), ("19", 96, ""))
+  listed = rank(owned, requests.parse(words, ring)[0], none)
+  expect listed.map(it => "{it.pair.petals()}").join(" ") == expected
+}

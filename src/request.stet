@@ -1,5 +1,6 @@
 // What the teacher asks for, in words such as `12 looped 30% crimson gold`.
 import colors
+import ./gears { Teeth }
 import ./rosette { Percent, Tips }
 
 pub type Positive = Int where it >= 1
@@ -17,6 +18,7 @@ pub data Request {
   pens: List<Pen> = [],
   is_inside: Bool = false,  // It goes in the blank center of the next request.
   is_around: Bool = false,  // The request before it goes in its blank center.
+  ring: Teeth? = none,      // It has to be drawn on this ring.
 }
 
 pub data BadWord { word: Text, reason: Text }
@@ -36,6 +38,7 @@ pub fn Request.description(self) -> Text {
   if @width is some(width) { parts.push("{width} mm wide") }
   if @is_around { parts.push("around the one before") }
   if @is_inside { parts.push("inside the next") }
+  if @ring is some(ring) { parts.push("on ring {ring}") }
   parts.join(", ")
 }
 
@@ -121,8 +124,8 @@ fn check_commas(text: Str) {
 }
 
 // Each plain number begins a request, and the words after it describe that request. A comma is read
-// as a space, unless it's between digits.
-pub fn parse(text: Str) -> List<Request> {
+// as a space, unless it's between digits. If there's a `ring`, every request is for that one.
+pub fn parse(text: Str, ring: Teeth? = none) -> List<Request> {
   // A request without a pen would be ranked, but never drawn.
   claim if succeeds {
     every request in result { not request.pens.is_empty() }
@@ -141,7 +144,7 @@ pub fn parse(text: Str) -> List<Request> {
   for word in text.replace(",", " ").words() {
     if word.to_int() is some(number) {
       petals = Positive.of(number) else fail refuse(word, "is too few petals")
-      requests.push(Request { petals, is_around: requests.last()?.is_inside else false })
+      requests.push(Request { petals, ring, is_around: requests.last()?.is_inside else false })
     } else {
       edit request = requests.last()
         else fail refuse(word, "needs a petal count before it, as in 12 looped 30% red")
