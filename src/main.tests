@@ -42,18 +42,18 @@ test "a request prints its ranking and its steps" with scenarios {
 type Wishes = List<Wish> where 1 <= it.size <= 4
 type Top = Int where 1 <= it <= 40
 
-fn check_against_plain(owned: Inventory, wishes: [Wish], top: Top) {
+fn check_against_plain(owned: Inventory, wishes: [Wish], top: Top, ring: Int? = none) {
+  option = if ring is some(teeth) { "--ring {teeth}" } else { "" }
   with_box(() => {
     write_file("box", boxes.listing(owned))
-    ran = run_command("box {plain.command_words(wishes)} --top {top} -o a.svg")
-    if plain.report(owned, wishes, top, plain.starts_in(ran.stdout)) is some(lines) {
+    ran = run_command("box {plain.command_words(wishes)} --top {top} {option} -o a.svg")
+    if plain.report(owned, wishes, ring, top, plain.starts_in(ran.stdout)) is some(lines) {
       expect ran.exit_code == 0 and plain.outline(ran.stdout) == lines
       expect card_words(read_file("a.svg") else "") == step_words(ran.stdout)
     } else {
       expect ran.exit_code == 1 and ran.stdout == "" and read_file("a.svg") is none
       if wishes.all(wish => wish.choice is none) {
-        no_gears = "the box has no wheel that fits inside one of its rings"
-        expect ran == refused(1, plain.broken_link(owned, wishes) else no_gears)
+        expect plain.refusal(owned, wishes, ring) is some(message) and ran == refused(1, message)
       }
     }
   })
@@ -105,6 +105,55 @@ test "long chains and their choices agree with the plain version" (
   top: Top,
 ) with scenarios {
   check_against_plain(inventory.parse(roomy_box), chained(wishes, last), top)
+}
+
+test "--ring agrees with the plain version, on each ring of any box and on one that it lacks" (
+  sample: SampleBox,
+  wishes: Wishes,
+) with scenarios {
+  owned = sample.contents()
+  var first_choices = wishes.map(wish => Wish { ..wish, choice: none })
+  first_choices[wishes.size - 1].is_inside = false
+  for ring in owned.rings { check_against_plain(owned, first_choices, 40, ring) }
+  check_against_plain(owned, first_choices, 40, 100)
+}
+
+// Both rings draw 3, 4, 6, 12, 24 and 48 petals, but only ring 96 draws 8 and only ring 144
+// draws 36. Some wheels are nearly as large as a ring, so that a chain can stay on one.
+const shared_counts_box = """
+  scale 7 teeth 9.31 mm
+  ring 96
+  ring 144
+  wheel 2 holes 1.1 0.4
+  wheel 3 holes 1.7
+  wheel 4 holes 2.3 0.9
+  wheel 6 holes 3.1 1
+  wheel 32 holes 19.5 8
+  wheel 48 holes 27 11.25
+  wheel 72 holes 30 4
+  wheel 80 holes 14 2
+  wheel 84 holes 20 1
+  wheel 88 holes 9 3
+  wheel 92 holes 6 1
+  wheel 94 holes 3 0.5
+  wheel 108 holes 33 5
+  wheel 120 holes 18 3
+  wheel 132 holes 12 2
+  wheel 138 holes 7 1.5
+  wheel 141 holes 4 0.3
+  """
+
+test "chains and choices on one ring agree with the plain version" (
+  inner: Wish,
+  middle: Wish?,
+  outer: Wish,
+  top: Top,
+) with scenarios {
+  var wishes: List<Wish> = [inner]
+  if middle is some(wish) { wishes.push(wish) }
+  for ring in [96, 144] {
+    check_against_plain(inventory.parse(shared_counts_box), chained(wishes, outer), top, ring)
+  }
 }
 
 // The words beside the pictures on a sheet's cards.

@@ -98,6 +98,10 @@ fn with_nearest_petals(all: [Combination], wish: Wish) -> List<Combination> {
   all.filter(it => (it.petals - wish.petals).abs() == off)
 }
 
+fn on_ring(listed: [Combination], ring: Int?) -> List<Combination> {
+  listed.filter(it => it.ring == (ring else it.ring))
+}
+
 // Far more than a float's error, and far less than any two lengths differ by.
 const hair = 1e-9
 
@@ -106,24 +110,42 @@ fn fits(inner: Combination, outer: Combination) -> Bool {
 }
 
 // The combinations for the first wish that leave some way to finish its chain.
-fn finishing(all: [Combination], wishes: [Wish]) -> List<Combination> {
-  own = with_nearest_petals(all, wishes[0])
+fn finishing(all: [Combination], wishes: [Wish], ring: Int?) -> List<Combination> {
+  own = on_ring(with_nearest_petals(all, wishes[0]), ring)
   if not wishes[0].is_inside { return own }
-  outers = finishing(all, wishes[1..])
+  outers = finishing(all, wishes[1..], ring)
   own.filter(it => outers.any(outer => fits(it, outer)))
 }
 
-// What's said of the first link that can't be made, if there is one.
-pub fn broken_link(owned: Inventory, wishes: [Wish]) -> Text? {
+// What's said of the first request or link that the gears can't make, if there is one.
+pub fn refusal(owned: Inventory, wishes: [Wish], ring: Int?) -> Text? {
+  if ring is some(teeth) and not owned.rings.any(it => it == teeth) {
+    return "the box has no ring {teeth}"
+  }
+
   var inners = List<Combination>()
   for at, wish in wishes {
-    own = with_nearest_petals(combinations(owned), wish)
+    wanted = wish.petals.with_noun("petal", "petals")
+    nearest = with_nearest_petals(combinations(owned), wish)
+    first = nearest.first() else return "the box has no wheel that fits inside one of its rings"
+    own = on_ring(nearest, ring)
+    if own.is_empty() {
+      if first.petals == wish.petals {
+        return "ring {try ring} can't draw {wanted}, but ring {first.ring} can"
+      }
+
+      return "nothing in your box draws {wanted}. The nearest is {first.petals}, "
+        + "which ring {try ring} can't draw, but ring {first.ring} can"
+    }
+
     is_around = at > 0 and wishes[at - 1].is_inside
     usable = own.filter(it => not is_around or inners.any(inner => fits(inner, it)))
     if usable.is_empty() {
       needed = (2.0 * (try inners.min_by(it => it.furthest)).furthest + 2.0 - hair).ceil()
       widest = (2.0 * (try own.max_by(it => it.nearest)).nearest + hair).floor()
-      return "{wishes[at - 1].petals.with_noun("petal", "petals")} can't go inside {wish.petals}: "
+      inner = wishes[at - 1].petals.with_noun("petal", "petals")
+      place = if ring is some(teeth) { " on ring {teeth}" } else { "" }
+      return "{inner} can't go inside {wish.petals}{place}: "
         + "that takes a blank center of {needed} mm, and the widest is {widest} mm"
     }
 
@@ -149,13 +171,20 @@ fn ranking(take ranked: List<Combination>, wish: Wish, ring_on_paper: Int?) -> L
   ranked
 }
 
-fn ranking_lines(ranked: [Combination], wish: Wish, is_around: Bool, top: Int) -> List<Text> {
+fn ranking_lines(
+  ranked: [Combination],
+  wish: Wish,
+  is_around: Bool,
+  ring: Int?,
+  top: Int,
+) -> List<Text> {
   var title = wish.petals.with_noun("petal", "petals")
   if wish.tips is some(tips) { title.add(", {tips.name} tips") }
   if wish.opening is some(opening) { title.add(", {opening}% opening") }
   if wish.width is some(width) { title.add(", {width} mm wide") }
   if is_around { title.add(", around the one before") }
   if wish.is_inside { title.add(", inside the next") }
+  if ring is some(teeth) { title.add(", on ring {teeth}") }
   var lines: List<Text> = [
     "{title} ({ranked.size.with_noun("choice", "choices")})",
     "choice ring wheel hole petals laps opening width tips",
@@ -241,15 +270,22 @@ fn card_lines(
 
 // The report's lines as `outline` gives them, or none if the box can't meet the wishes. Many starts
 // would do, so it takes the program's, and checks them.
-pub fn report(owned: Inventory, wishes: [Wish], top: Int, starts: [Int]) -> List<Text>? {
+pub fn report(
+  owned: Inventory,
+  wishes: [Wish],
+  ring: Int?,
+  top: Int,
+  starts: [Int],
+) -> List<Text>? {
   all = combinations(owned)
   var lines = List<Text>(), picks = List<Combination>()
   for at, wish in wishes {
     is_around = at > 0 and wishes[at - 1].is_inside
-    usable = finishing(all, wishes[at..]).filter(it => not is_around or fits(picks[at - 1], it))
+    usable =
+      finishing(all, wishes[at..], ring).filter(it => not is_around or fits(picks[at - 1], it))
     ranked = ranking(usable, wish, picks.last()?.ring)
     picks.push(try ranked.get((wish.choice else 1) - 1))
-    lines.append(ranking_lines(ranked, wish, is_around, top))
+    lines.append(ranking_lines(ranked, wish, is_around, ring, top))
   }
 
   expect starts.size == wishes.sum(wish => wish.pens)
