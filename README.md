@@ -101,18 +101,25 @@ The rest hold for every box and request, as they were read, in any run that fini
   box, and the wheel is smaller than the ring.
 - **Substitutes.** Nothing in the box comes nearer to the requested petals. A row of the ranking, and
   a layer's list of warnings, says "substitute" exactly when nothing in the box draws them.
-- **The ranking** has every combination with the nearest petal count, in the order given above. In a
-  chain, it has just those that go around the one drawn before and leave some way to finish.
+- **The ranking** has every combination with the nearest petal count, in the order given above. With
+  `--ring`, it has just those on that ring, in that same order. In a chain, it has just those that go
+  around the one drawn before and leave some way to finish.
   Working out a combination's opening, printed width and kind of tips is only tested, and so is listing
   each just once, with ties in the box's order.
 - **What's drawn** is the first in the ranking, which nothing there beats, or else the `choice` that
   you asked for. Its row is the one that's marked, even below `--top`, and each row has its own
   combination's ring, wheel, hole, petals and laps. The choosing only fails if no wheel fits any ring,
-  a chain can't be made, or the ranking is shorter than your `choice`.
+  your `--ring` is missing or can't draw the petals, a chain can't be made, or the ranking is shorter
+  than your `choice`.
+- **One ring.** With `--ring`, every ranked combination and every layer is on that ring. It's only
+  refused as missing if it isn't in the box, and only refused for a request's petals if it can't draw
+  the box's nearest count, which the other ring that's named can. Reading the option, the messages'
+  words and which refusal comes first are only tested.
 - **Nesting.** A request that says `inside` is drawn at least 2 mm narrower than the blank center of
   each later one in its chain. That this leaves 1 mm between the lines of rolling wheels is only tested.
   You're only told that a chain can't be made if no combinations with the nearest petal counts make
-  all of your chains. Which link is named, and its two lengths, are only tested.
+  all of your chains, on your `--ring` if you gave one. Which link is named, and its two lengths, are
+  only tested.
 - **Pens.** Every request has a pen. There's one layer for each pen, in the order asked, and it uses
   the combination that was picked for that pen's request.
 - **Staggering.** Every layer starts on a whole tooth, less than a petal from the top. Layers with the
@@ -131,8 +138,8 @@ your shell's `>`, or a file that's swapped between the check and the save.
 ### Only tested
 - **Reading** the box, and the rest of the requests. Generated boxes are written out and read back.
 - **The printed report** is compared with a plain version's (src/plain.tests), on generated boxes of
-  up to 53 teeth. That covers the headings, the summaries, the steps, the other warnings, and the same
-  words on the sheet.
+  up to 53 teeth, with and without `--ring`. That covers the headings, the summaries, the steps, the
+  other warnings, and the same words on the sheet.
 - **The pictures.** A test follows each card's instructions with a model of the gears
   (src/rolling.tests), in boxes of many scales. It compares the lines, the setup diagram, the colors
   and the widths with the sheet's.

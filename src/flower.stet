@@ -2,7 +2,9 @@
 import ./gears { Teeth }
 import ./inventory { Inventory }
 import ./nesting { BrokenLink, Space, can_finish, fits_inside, is_choice, makes_chains }
-import ./ranking { eligible, fits_better, is_in_box, is_in_order, is_nearest_in_box, rank }
+import ./ranking {
+  can_draw, eligible, fits_better, is_in_box, is_in_order, is_nearest_in_box, rank,
+}
 import ./request { Pen, Request }
 import ./rosette { Rosette }
 import ./stagger
@@ -96,15 +98,38 @@ pub spec fn retraces_only_if_forced(layers: [Layer]) -> Bool {
   }
 }
 
+// What a refusal says about a ring is true: it's missing, or only other rings draw the nearest
+// count.
+pub spec fn is_true_of_ring(refusal: Refusal, owned: Inventory, requests: [Request]) -> Bool {
+  match refusal {
+    :no_such_ring(ring) =>
+      not owned.rings.has(ring) and requests.any(request => request.ring == ring)
+    :not_on_ring(request, ring, elsewhere) => requests.has(request)
+      and request.ring == ring
+      and is_nearest_in_box(owned, elsewhere, request.petals)
+      and every other: Rosette {
+        if is_nearest_in_box(owned, other, request.petals) { other.pair.ring != ring }
+      }
+    else => true
+  }
+}
+
 // Says why the first request that has no eligible combination has none.
 fn why_not_drawn(owned: Inventory, requests: [Request]) -> Refusal {
-  for request in requests {
-    ring = request.ring else continue
+  claim result is :nothing_fits | :no_such_ring(_) | :not_on_ring(_, _, _)
+  claim is_true_of_ring(result, owned, requests)
+  claim if result is :nothing_fits and any other: Rosette { is_in_box(owned, other) } {
+    every request in requests { can_draw(owned, request) }
+  }
+
+  for index, request in requests {
+    invariant every i in 0..index { can_draw(owned, requests[i]) }
+
+    if not eligible(owned, request).is_empty() { continue }
+    ring = request.ring else break
     if not owned.rings.has(ring) { return :no_such_ring(ring) }
-    if eligible(owned, request).is_empty()
-        and ranking.nearest_in_box(owned, request).first() is some(elsewhere) {
-      return :not_on_ring(request, ring, elsewhere)
-    }
+    elsewhere = ranking.nearest_in_box(owned, request).first() else break
+    return :not_on_ring(request, ring, elsewhere)
   }
 
   :nothing_fits
@@ -134,6 +159,7 @@ fn pick(
     every drawn: List<Rosette> { not makes_chains(drawn, owned, requests) }
   }
 
+  claim if fails Refusal(refusal) { is_true_of_ring(refusal, owned, requests) }
   claim fails
     == ((requests[index].choice else 1) > rank(owned, requests[index], previous?.pair.ring)
       .count(other => is_choice(other, owned, requests, index, previous)))
@@ -224,7 +250,9 @@ proof fn counts_agree(layers: [Layer], patterns: [stagger.Pattern], layer: Layer
 
 pub fn design(owned: Inventory, requests: [Request]) -> Flower {
   // Each refusal is true. Unless a particular choice is asked for, it only fails if no wheel fits
-  // in any ring, or no combinations make the chains.
+  // in any ring, the ring that's asked for can't draw the petals, or no combinations make the
+  // chains.
+  claim if fails Refusal(refusal) { is_true_of_ring(refusal, owned, requests) }
   claim if fails :nothing_fits {
     every other: Rosette { not is_in_box(owned, other) }
   }
@@ -264,6 +292,21 @@ pub fn design(owned: Inventory, requests: [Request]) -> Flower {
           not fits_better(other, picked.rosette(), picked.request, ring_before(result.picks, i))
         }
       }
+    }
+  }
+
+  // If she asked for a ring, she's never offered another, or told to swap to one.
+  claim if succeeds {
+    every picked in result.picks {
+      every listed in picked.ranked {
+        if picked.request.ring is some(ring) { listed.pair.ring == ring }
+      }
+    }
+  }
+
+  claim if succeeds {
+    every layer in result.layers {
+      if layer.request.ring is some(ring) { layer.rosette.pair.ring == ring }
     }
   }
 

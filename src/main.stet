@@ -125,6 +125,7 @@ fn run(options: Options) {
     inventory.parse returned owned and request.parse returned asked
   }
 
+  claim before request.parse(_, ring) { ring == options.ring }
   claim before instructions.report(shown, _) { flower.design returned shown }
   claim before sheet.draw(shown) { flower.design returned shown }
 

@@ -139,6 +139,10 @@ pub fn nearest_in_box(owned: Inventory, request: Request) -> List<Rosette> {
 // Those of them that are on the request's ring, if it has one.
 pub fn eligible(owned: Inventory, request: Request) -> List<Rosette> {
   claim every rosette: Rosette { result.has(rosette) == is_eligible(owned, rosette, request) }
+  claim result.is_empty() == not can_draw(owned, request)
+  claim if result.is_empty() and request.ring is none {
+    every other: Rosette { not is_in_box(owned, other) }
+  }
 
   var nearest = nearest_in_box(owned, request)
   if request.ring is some(ring) { nearest.retain(rosette => rosette.pair.ring == ring) }
@@ -186,6 +190,13 @@ pub fn rank(owned: Inventory, request: Request, pinned_ring: Teeth?) -> List<Ros
 
   var ranked = eligible(owned, request)
   ranked.sort_by(rosette => misfit(rosette, request, pinned_ring))
+  prove every i in 0..ranked.size { is_eligible(owned, ranked[i], request) }
+  prove every i in 0..ranked.size {
+    every j in i + 1..ranked.size {
+      petals_off(ranked[j], request) == petals_off(ranked[i], request)
+    }
+  }
+
   prove every i in 0..ranked.size {
     every j in i + 1..ranked.size {
       misfit(ranked[i], request, pinned_ring) <= misfit(ranked[j], request, pinned_ring)

@@ -131,6 +131,10 @@ pub fn parse(text: Str, ring: Teeth? = none) -> List<Request> {
     every request in result { not request.pens.is_empty() }
   }
 
+  claim if succeeds {
+    every request in result { request.ring == ring }
+  }
+
   // A number is never split in two at a comma.
   claim if succeeds {
     every at in 1..text.size - 1 {
