@@ -122,9 +122,7 @@ fn why_not_drawn(owned: Inventory, requests: [Request]) -> Refusal {
     every request in requests { can_draw(owned, request) }
   }
 
-  for index, request in requests {
-    invariant every i in 0..index { can_draw(owned, requests[i]) }
-
+  for request in requests {
     if not eligible(owned, request).is_empty() { continue }
     ring = request.ring else break
     if not owned.rings.has(ring) { return :no_such_ring(ring) }

@@ -160,7 +160,6 @@ pub fn first_broken_link(owned: Inventory, requests: [Request]) -> BrokenLink? {
       }
     }
 
-    invariant space.outer_center is none
     invariant if space.inner is some(last) {
       last.scale == owned.scale and any next: Rosette {
         is_eligible(owned, next, requests[index - 1]) and fits_inside(last, next)

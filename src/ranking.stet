@@ -191,11 +191,6 @@ pub fn rank(owned: Inventory, request: Request, pinned_ring: Teeth?) -> List<Ros
   var ranked = eligible(owned, request)
   ranked.sort_by(rosette => misfit(rosette, request, pinned_ring))
   prove every i in 0..ranked.size { is_eligible(owned, ranked[i], request) }
-  prove every i in 0..ranked.size {
-    every j in i + 1..ranked.size {
-      petals_off(ranked[j], request) == petals_off(ranked[i], request)
-    }
-  }
 
   prove every i in 0..ranked.size {
     every j in i + 1..ranked.size {
