@@ -11,6 +11,9 @@ set -eu
 "$PROGRAM" many.txt $(seq 3 42) -o many.svg > out
 [ "$(grep -c '^Layer ' out)" = 40 ]
 [ "$(grep -c "class='card'" many.svg)" = 40 ]
+"$PROGRAM" --ring 240 many.txt $(yes '8 10 12 16 20' | head -n 8) -o many.svg > out
+[ "$(grep -c '^  1\. Leave ring 240 ' out)" = 39 ]
+[ "$(grep -c "class='card'" many.svg)" = 40 ]
 
 # The most teeth and the longest length.
 cat > huge.txt <<END
@@ -34,3 +37,9 @@ chain=$(yes '10 100000mm inside' | head -n 99)
 "$PROGRAM" deep.txt $chain 10 -o deep.svg > out
 [ "$(grep -c ', inside layer ' out)" = 99 ]
 [ "$(grep -c "class='card'" deep.svg)" = 100 ]
+
+# No one ring draws 10 petals at enough widths for that chain.
+status=0
+"$PROGRAM" deep.txt $chain 10 --ring 200 > out 2> err || status=$?
+[ "$status" = 1 ]
+grep -qF "10 petals can't go inside 10 on ring 200: " err
