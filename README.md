@@ -95,7 +95,10 @@ nearest count to them, you're told of a ring that does, and no sheet is made or 
 A request with a **comma between digits** is never accepted. Passing your words on to be read is only
 tested, and so are the message, the exit code and reading every other comma as a space.
 
-The rest hold for every box and request, as they were read, in any run that finishes.
+The rules below are proved of the gears and starting teeth that the program chooses, for every box and
+request, in any run that finishes. It's also proved that the report and the sheet are given those
+choices unchanged. But reading your box, requests and options is only tested. So is all that's printed
+or drawn, even the numbers in the steps and the messages, except where a rule says otherwise.
 - **Petals and laps** follow exactly from the tooth counts, and the line closes on no earlier lap.
 - **Your gears.** Every ranked combination and every layer uses a ring, a wheel and a hole from the
   box, and the wheel is smaller than the ring.
@@ -108,13 +111,13 @@ The rest hold for every box and request, as they were read, in any run that fini
   each just once, with ties in the box's order.
 - **What's drawn** is the first in the ranking, which nothing there beats, or else the `choice` that
   you asked for. Its row is the one that's marked, even below `--top`, and each row has its own
-  combination's ring, wheel, hole, petals and laps. The choosing only fails if no wheel fits any ring,
-  your `--ring` is missing or can't draw the petals, a chain can't be made, or the ranking is shorter
-  than your `choice`.
-- **One ring.** With `--ring`, every ranked combination and every layer is on that ring. It's only
-  refused as missing if it isn't in the box, and only refused for a request's petals if it can't draw
-  the box's nearest count, which the other ring that's named can. Reading the option, the messages'
-  words and which refusal comes first are only tested.
+  combination's ring, wheel, hole, petals and laps.
+- **Refusals.** A flower is only refused if no wheel fits any ring, your `--ring` isn't in the box or
+  can't draw the petals, a chain can't be made, or the ranking is shorter than your `choice`. Which
+  reason you're given, when there are several, is only tested.
+- **One ring.** With `--ring`, every ranked combination and every layer is on that ring. If you're told
+  that the box has no such ring, it hasn't. If you're sent to another ring, that one draws the box's
+  nearest petal count, and yours doesn't.
 - **Nesting.** A request that says `inside` is drawn at least 2 mm narrower than the blank center of
   each later one in its chain. That this leaves 1 mm between the lines of rolling wheels is only tested.
   You're only told that a chain can't be made if no combinations with the nearest petal counts make
@@ -123,17 +126,14 @@ The rest hold for every box and request, as they were read, in any run that fini
 - **Pens.** Every request has a pen. There's one layer for each pen, in the order asked, and it uses
   the combination that was picked for that pen's request.
 - **Staggering.** Every layer starts on a whole tooth, less than a petal from the top. Layers with the
-  same ring and petal count only share a tooth once the earlier ones have taken all of those teeth.
+  same ring and petal count only share a tooth once every tooth across that petal is taken.
   A layer only retraces another's line if it would from every tooth, with the gears that were picked.
   Spreading like layers evenly, and turning other layers away from them, is only tested.
-
-The report and the sheet are proved to be given that design, unchanged. The proofs stop there, and at
-the rows and warnings above: the steps' words, the layout and the pictures are only tested.
 
 ### Checked on every run
 The sheet isn't saved over the list of gears. It's proved that the program has no other way to change
 a file, and only saves after finding that the output isn't the file that it read. That doesn't cover
-your shell's `>`, or a file that's swapped between the check and the save.
+your shell's `>`, a list that you pipe in, or a file that's swapped between the check and the save.
 
 ### Only tested
 - **Reading** the box, and the rest of the requests. Generated boxes are written out and read back.
