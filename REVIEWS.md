@@ -37,3 +37,40 @@ sample box.
 ### Also noticed
 - In `8 looped red 7 pointed`, the second layer is lent crimson, which is hard to tell from red.
 - A sheet is taller than A4 if it has four layers (341 mm), or three with many warnings.
+
+## 2027-01-06, a second review, at fd5063d
+**No bug found.**
+
+### What was tried
+- 2,000 random commands, on the sample box and on generated ones at many scales. Of those, 1,456 drew a
+  flower, and a separate model of a rolling wheel followed the steps of their 7,520 layers. It agreed
+  with each card's preview, diagram, color, width, opening and tips (but for one tie, below), with the
+  captions' widths, and with the gaps of 468 nested layers. Each card had the report's words.
+- The staggering of those flowers, from a list of every tip. Like layers were evenly spread, and no
+  other turn would have been better for any of the 1,484 sets that were turned.
+- Rules 11 and 13, against builds from before widths (b7cf764, 667 commands) and before `--ring`
+  (51c46f9, 1,605 commands). Every report, sheet, message and exit code was the same.
+- Saves that are cut short, which leave the old sheet whole and no stray file. A full or closed standard
+  output, a named pipe, dangling and looping links, and a box that's named like a temporary file.
+- Odd lengths and hole numbers in the box, such as `12,5`, `1e1`, `0=12` and numbers out of order.
+- Ten flowers in a browser, to judge the staggering and the names of the tips by eye.
+
+### For the owner to decide
+README.md or NOTES.md allows each of these. The commands use the sample box.
+1. **Should each request's own pens be evenly spaced?** `8 pointed red blue` starts on teeth 0 and 6 of
+   12. Add `8 looped green orange`, and blue moves to tooth 3, with green and orange on 6 and 9. The
+   outer tips then bunch in pairs. Teeth 0 and 6, and then 3 and 9, would space both shapes evenly.
+2. **Should `pointed` prefer a tip with no loop?** `4 pointed` and `6 pointed` draw a small but plain
+   loop at every tip, with no warning. The box has pointed stars with no loops, at choices 4 and 6, but
+   the ranking calls both kinds "pointed".
+3. **Should one count get one substitute throughout a flower?** `17 red 17 40% blue` draws 16 petals in
+   red and 18 in blue, so their tips can't alternate. One layer says "The nearest is 16", and the other
+   "The nearest is 18".
+4. **Should `navy blue` be one pen?** `12 navy blue` and `12 lime green` each draw two layers.
+
+### Also noticed
+- A tip that turns in exactly 4% of the radius (the first choice for `2`) is called rounded. NOTES.md's
+  "within 4%" could be read either way.
+- The message for a bad line in the box suggests `wheel 40 holes 17 15.5` and `scale 96 teeth 72 mm`. A
+  box with both is refused, since that wheel's radius is 15 mm.
+- As README.md warns, nested layers that are 1 mm apart seem to touch on the sheet of a 346 mm flower.
