@@ -193,6 +193,17 @@ test "the list of gears is never overwritten" with scenarios {
   })
 }
 
+const other_list = "scale 96 teeth 72 mm\nring 96\nwheel 40 holes 12 10.5 9\n"
+
+test "another list of gears isn't overwritten either" with scenarios {
+  with_box(() => {
+    write_file("room2.txt", other_list)
+    expect run_command("box 8 red -o room2.txt")
+      == refused(2, "--out would overwrite room2.txt, which isn't a sheet")
+    expect read_file("room2.txt") == other_list
+  })
+}
+
 test "a sheet that can't be saved exits with 3" with scenarios {
   with_box(() => {
     expect run_command("box 12 -o lost/a.svg")

@@ -38,6 +38,14 @@ for names in 'box.txt link.svg' 'link.svg box.txt' 'box.txt hard.svg'; do
   cmp box.txt original.txt
 done
 
+# A list that's piped in is safe too, by any of its names.
+for name in box.txt link.svg hard.svg; do
+  cat original.txt | expect_exit 2 "$PROGRAM" /dev/stdin 12 -o "$name"
+  expect_text err "--out would overwrite $name, which isn't a sheet"
+  [ ! -s out ]
+  cmp box.txt original.txt
+done
+
 expect_exit 0 "$PROGRAM" box.txt 11
 expect_text out 'Substitute: nothing in your box draws 11 petals'
 
