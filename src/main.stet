@@ -13,14 +13,30 @@ import ./request { Positive, Request }
 import ./rosette { Rosette }
 import ./sheet
 
-// The list of gears is never overwritten. The program has one way to change a file, and only uses
-// it on a path that it has found not to be the one that it read.
+// These are only ever added to, even if the shell has sent them to an ordinary file.
+const output_streams = ["/dev/stdout", "/dev/stderr", "/dev/fd/1", "/dev/fd/2"]
+
+// No list of gears is ever overwritten. The program has one way to change a file, and only uses it
+// on a path that it has found not to be the one that it read.
 claim never uses files except [io.read_text, io.is_same_file, io.save_or_print]
 
 claim before io.save_or_print(target, _) {
   every io.read_text(box, _) returned _ {
     target is some(out) and io.is_same_file(out, box) returned false
   }
+}
+
+// Nor does it replace any other ordinary file, unless it has found it to be empty or a sheet.
+claim before io.save_or_print(target, _) {
+  target is some(out)
+    and (output_streams.has(out.display()) or any io.stat(path) returned found {
+      path == out
+        and if found is some(file) and file.kind == :file and file.size != 0 {
+          every contents: List<u8> {
+            if io.holds(out.display(), contents) { contents.starts_with("<svg") }
+          }
+        }
+    })
 }
 
 // Chooses rings, wheels and pen holes from your box to draw a layered flower.

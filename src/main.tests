@@ -1,6 +1,8 @@
 // These tests run the real main on a simulated machine.
+import file_details
 import server/scenarios {
-  CommandResult, check_all_or_nothing, read_file, run_command, start_command, write_file,
+  CommandResult, check_all_or_nothing, main_host, read_file, read_file_bytes, run_command,
+  start_command, write_file,
 }
 import ./boxes { SampleBox }
 import ./plain { Wish }
@@ -200,6 +202,45 @@ test "another list of gears isn't overwritten either" with scenarios {
     write_file("room2.txt", other_list)
     expect run_command("box 8 red -o room2.txt")
       == refused(2, "--out would overwrite room2.txt, which isn't a sheet")
+    expect read_file("room2.txt") == other_list
+  })
+}
+
+const file_starts = [
+  "",
+  "<",
+  "<sv",
+  "<svg",
+  "<SVG",
+  " <svg",
+  "\u{feff}<svg",
+  "<?xml?><svg",
+  "ring 96",
+]
+
+test "a file is replaced just if it's empty or begins with <svg" (rest: List<u8>) with scenarios {
+  start = each(file_starts)
+  with_box(() => {
+    for contents in [concat([start]), concat([start, rest])] {
+      write_file("a.svg", contents)
+      ran = run_command("box 12 -o a.svg")
+      if contents.is_empty() or contents.starts_with("<svg") {
+        expect ran == run_command("box 12")
+        expect read_file("a.svg") == run_command("box 12 -o -").stdout
+      } else {
+        expect ran == refused(2, "--out would overwrite a.svg, which isn't a sheet")
+        expect read_file_bytes("a.svg") == contents
+      }
+    }
+  })
+}
+
+test "a file that can't be read to find out is left alone" with scenarios {
+  with_box(() => {
+    write_file("room2.txt", other_list)
+    main_host().run_function(() => file_details.chmod("room2.txt", 0o200))
+    expect run_command("box 12 -o room2.txt") == refused(3, "\"room2.txt\": access is denied")
+    main_host().run_function(() => file_details.chmod("room2.txt", 0o600))
     expect read_file("room2.txt") == other_list
   })
 }
