@@ -16,7 +16,7 @@
 4. No combination is ranked above one that fits my request better, with or without `--ring`.
 5. Layers start on whole teeth, and one never lands on top of another while there's a tooth to spare.
 6. The picture shows what I'll get by following the instructions.
-7. My list of gears is never overwritten.
+7. `-o` never replaces a list of gears, however I gave my box.
 8. A number that I type is never split into two at a comma.
 9. A layer that's inside another never touches it: there's at least 1 mm of blank paper between them,
    all the way around.
@@ -66,4 +66,8 @@
   chain, that comes ahead of the request's own links and of any `choice`, but after an earlier link.
 - A second width or `inside` in one request is a mistake, and so is `inside` in the last request.
 - Only `-o -` leaves out the report. With `-o /dev/stdout`, it's printed after the sheet.
+- `/dev/stdout`, `/dev/stderr`, `/dev/fd/1` and `/dev/fd/2` count as devices for `-o`, even if the shell
+  has sent them to a file, since the sheet is only added to them.
+- A mistake in the request or the box, or a flower that can't be drawn, is reported ahead of a file
+  that `-o` may not replace.
 - The sheet's flower is scaled to fill the page, and its caption gives the real width.

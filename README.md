@@ -44,6 +44,10 @@ a space, as in `12, 24`, `12,red,blue` and `25%,24`. The name of the box or the 
 `-o FILE` saves the sheet, and `-o -` prints only the sheet. `--top N` lists N combinations for each
 request, in place of five. `--ring 144` draws the whole flower on ring 144.
 
+`-o` only replaces an ordinary file if it's empty or begins with `<svg`, and a link goes by the file
+that it leads to. So a list of gears is safe, but any file that begins with `<svg` is taken for a
+sheet, even a picture from another program.
+
 The petal count comes first. If nothing in your box draws it, you get the nearest count, labeled as a
 substitute, as in `tmp/main examples/box.txt 13`. Combinations are then ranked by their tips, by how
 many of the request's pens get a starting tooth of their own, by the points off the opening plus the
@@ -52,7 +56,8 @@ laps. An opening or a width that you didn't ask for counts as 0.
 
 It exits with 1 if no wheel fits a ring, there's no such choice, the layers can't be nested, or the ring
 that you asked for isn't in the box or can't draw the petals. It exits with 2 for a mistake in the
-request, an option or the box, and with 3 if it can't write its output.
+request, an option or the box, or a file that `-o` may not replace. It exits with 3 if it can't write
+its output, or can't read that file to find out.
 
 ## Nesting layers
 
@@ -131,9 +136,12 @@ or drawn, even the numbers in the steps and the messages, except where a rule sa
   Spreading like layers evenly, and turning other layers away from them, is only tested.
 
 ### Checked on every run
-The sheet isn't saved over the list of gears. It's proved that the program has no other way to change
-a file, and only saves after finding that the output isn't the file that it read. That doesn't cover
-your shell's `>`, a list that you pipe in, or a file that's swapped between the check and the save.
+The sheet isn't saved over a list of gears. It's proved that the program has no other way to change a
+file, and only saves after finding that the output isn't the file that it read. It's also proved to
+replace an ordinary file only after finding that it's empty or begins with `<svg`. That doesn't cover
+your shell's `>` or `>>`, even by way of `-o /dev/stdout`, or a file that's swapped between the check
+and the save. That those files and new ones do get saved is only tested, and so are the messages and
+exit codes.
 
 ### Only tested
 - **Reading** the box, and the rest of the requests. Generated boxes are written out and read back.

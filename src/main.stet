@@ -18,7 +18,14 @@ const output_streams = ["/dev/stdout", "/dev/stderr", "/dev/fd/1", "/dev/fd/2"]
 
 // No list of gears is ever overwritten. The program has one way to change a file, and only uses it
 // on a path that it has found not to be the one that it read.
-claim never uses files except [io.read_text, io.is_same_file, io.save_or_print]
+claim never uses files except [
+  io.read_text,
+  io.is_same_file,
+  io.stat,
+  io.open,
+  io.File.read_exact,
+  io.save_or_print,
+]
 
 claim before io.save_or_print(target, _) {
   every io.read_text(box, _) returned _ {
@@ -116,13 +123,27 @@ fn design(owned: Inventory, requests: [Request]) -> Flower {
   }
 }
 
-fn save_sheet(designed: Flower, out: Path, box: Path) {
+// Whether saving there would replace an ordinary file that has something other than a sheet in it.
+fn would_lose_contents(out: Path) -> Bool {
+  if output_streams.has(out.display()) { return false }
+  found = io.stat(out) else return false
+  if found.kind != :file or found.size == 0 { return false }
+  start = io.open(out).read_exact(0, "<svg".size) else return true
+  start != "<svg".bytes
+}
+
+fn save_sheet(designed: Flower, out: Path, name: Str, box: Path) {
   // Nothing is saved until the file is known not to be the list of gears.
   claim before io.save_or_print(_, _) { io.is_same_file(out, box) returned false }
 
   is_box = io.is_same_file(out, box) catch e { fail Failure.write_failed("{e}") }
   if is_box {
     fail Failure.bad_input("--out would overwrite your list of gears")
+  }
+
+  would_lose = would_lose_contents(out) catch e { fail Failure.write_failed("{e}") }
+  if would_lose {
+    fail Failure.bad_input("--out would overwrite {name}, which isn't a sheet")
   }
 
   svg = sheet.draw(designed)
@@ -149,7 +170,7 @@ fn run(options: Options) {
   designed = design(read_box(options.box.path(), options.box.text()), requests)
   if options.out is some(out) {
     path = out.path() else return print(sheet.draw(designed))
-    save_sheet(designed, path, options.box.path())
+    save_sheet(designed, path, out.text(), options.box.path())
   }
 
   print(instructions.report(designed, options.top))

@@ -15,6 +15,8 @@ const box = """
   wheel 63 holes 21
   """
 
+const old_sheet = "<svg></svg>"
+
 fn with_box(scene: fn()) {
   scenarios.run(main, autostart: false, files: [("box", box)], scene)
 }
@@ -180,6 +182,14 @@ test "--out saves the sheet, and the same report is printed" with scenarios {
   })
 }
 
+test "a sheet that was saved before may be saved over" with scenarios {
+  with_box(() => {
+    expect run_command("box 12 red -o a.svg").exit_code == 0
+    expect run_command("box 5 blue -o a.svg").exit_code == 0
+    expect read_file("a.svg") == run_command("box 5 blue -o -").stdout
+  })
+}
+
 test "--out - prints the sheet and nothing else" with scenarios {
   with_box(() => {
     expect run_command("box 12 red -o a.svg").exit_code == 0
@@ -254,7 +264,7 @@ test "a sheet that can't be saved exits with 3" with scenarios {
 
 test "whatever fails, the sheet is the old one or the new one" with scenarios {
   with_box(() => {
-    write_file("a.svg", "old")
+    write_file("a.svg", old_sheet)
     check_all_or_nothing("box 5 -o a.svg")
   })
 }
@@ -290,10 +300,10 @@ test "a comma between digits is refused, and no sheet is made or changed" with s
   advice = "Use a whole number, or put a space after the comma"
   with_box(() => {
     write_file("box", one_ring_box)
-    write_file("old.svg", "old")
+    write_file("old.svg", old_sheet)
     expect run_command("box {words} {out}")
       == refused(2, "'{quoted}' has a comma between digits. {advice}")
-    expect read_file("new.svg") is none and read_file("old.svg") == "old"
+    expect read_file("new.svg") is none and read_file("old.svg") == old_sheet
   })
 }
 
@@ -635,10 +645,10 @@ test "a chain that can't be made is explained, and no sheet is made or changed" 
   lengths = "that takes a blank center of 80 mm, and the widest is 40 mm"
   with_box(() => {
     write_file("box", two_ring_box)
-    write_file("old.svg", "old")
+    write_file("old.svg", old_sheet)
     expect run_command("box 8 {each("", "choice=9")} inside 16 inside 12 {out}")
       == refused(1, "16 petals can't go inside 12: {lengths}")
-    expect read_file("new.svg") is none and read_file("old.svg") == "old"
+    expect read_file("new.svg") is none and read_file("old.svg") == old_sheet
   })
 }
 
@@ -810,9 +820,9 @@ test "what --ring can't do is explained, and no sheet is made or changed" with s
   out = each("", "-o -", "-o new.svg", "-o old.svg")
   with_box(() => {
     write_file("box", two_ring_box)
-    write_file("old.svg", "old")
+    write_file("old.svg", old_sheet)
     expect run_command("box {words} {out}") == refused(1, message)
-    expect read_file("new.svg") is none and read_file("old.svg") == "old"
+    expect read_file("new.svg") is none and read_file("old.svg") == old_sheet
   })
 }
 
@@ -831,10 +841,10 @@ test "--ring may name a ring that no wheel fits" with scenarios {
 test "--ring takes only a whole number from 1 to 10000" with scenarios {
   value = each("0", "10001", "-96", "96.0", "9,6", "96mm", "big", "99999999999999999999", "''", "")
   with_box(() => {
-    write_file("old.svg", "old")
+    write_file("old.svg", old_sheet)
     ran = run_command("box 12 -o old.svg --ring {value}")
     expect ran.exit_code == 2 and ran.stdout == "" and ran.stderr.contains("--ring")
-    expect read_file("old.svg") == "old"
+    expect read_file("old.svg") == old_sheet
   })
 }
 

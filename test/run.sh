@@ -46,6 +46,28 @@ for name in box.txt link.svg hard.svg; do
   cmp box.txt original.txt
 done
 
+# A link to a sheet or to nothing yet is followed, and stays a link.
+"$PROGRAM" box.txt 12 -o - > expected.svg
+for target in flower.svg new.svg; do
+  ln -sf "$target" latest.svg
+  expect_exit 0 "$PROGRAM" box.txt 12 -o latest.svg
+  [ -L latest.svg ]
+  cmp "$target" expected.svg
+done
+
+# Pipes, devices and the output streams are written without being read.
+mkfifo pipe
+timeout 60 cat pipe > piped.svg &
+expect_exit 0 timeout 60 "$PROGRAM" box.txt 12 -o pipe
+wait
+cmp piped.svg expected.svg
+expect_exit 0 "$PROGRAM" box.txt 12 -o /dev/null
+for stream in /dev/stdout /dev/stderr /dev/fd/1 /dev/fd/2; do
+  echo 'Room 2' > log
+  "$PROGRAM" box.txt 12 -o "$stream" >> log 2>&1
+  { echo 'Room 2'; cat expected.svg out; } | cmp - log
+done
+
 expect_exit 0 "$PROGRAM" box.txt 11
 expect_text out 'Substitute: nothing in your box draws 11 petals'
 
