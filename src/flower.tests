@@ -23,6 +23,11 @@ test layers {
   "5 looped 0% 24 pointed" => "crimson 105/63/6 at 0, royalblue 96/52/1 at 2"
 }
 
+test "the sample box's pointed stars have no loops" {
+  star = from_sample("{each(4, 5, 6, 8)} pointed").layers[0].rosette
+  expect star.tips() == :pointed and 2 * star.pair.wheel <= star.pair.ring
+}
+
 test "a later request keeps the ring that's on the paper" {
   expect from_sample("12").layers[0].rosette.pair.ring == 96
   expect from_sample("18 12").layers[1].rosette.pair.ring == 144

@@ -848,6 +848,73 @@ test "--ring takes only a whole number from 1 to 10000" with scenarios {
   })
 }
 
+const small_box = """
+  scale 96 teeth 96 mm
+  ring 96
+  ring 144
+  wheel 24 holes 9 6
+  wheel 36 holes 15
+  wheel 60 holes 27 12
+  wheel 80 holes 31 20
+  """
+
+test "pointed tips are drawn with a small wheel, which makes no loops" with scenarios {
+  expected = """
+    6 petals, pointed tips (4 choices)
+    choice  ring  wheel  hole  petals  laps  opening   width  tips
+       > 1   144     24     1       6     1      74%  138 mm  pointed
+         2    96     80     1       6     5      59%   78 mm  pointed
+         3   144     24     2       6     1      82%  132 mm  rounded
+         4    96     80     2       6     5      43%   56 mm  looped
+
+    Layer 1: red pen
+      6 petals, pointed tips, 74% opening, 138 mm wide
+      1. Pin ring 144 to the paper, and call its top tooth 0.
+      2. Set wheel 24 so that hole 1 points at tooth 0.
+      3. With the pen in hole 1, roll 1 lap to close the line.
+
+    """
+  with_box(() => {
+    write_file("box", small_box)
+    expect run_command("box 6 pointed red") == CommandResult { stdout: expected }
+  })
+}
+
+test "keeping the ring matters more than a small wheel" with scenarios {
+  expected = """
+    8 petals, pointed tips, 20% opening, 90 mm wide (3 choices)
+    choice  ring  wheel  hole  petals  laps  opening  width  tips
+       > 1    96     60     1       8     5      20%  90 mm  pointed
+         2    96     36     1       8     3      33%  90 mm  pointed
+         3    96     60     2       8     5      20%  60 mm  looped
+
+    6 petals, pointed tips (4 choices)
+    choice  ring  wheel  hole  petals  laps  opening   width  tips
+       > 1    96     80     1       6     5      59%   78 mm  pointed
+         2   144     24     1       6     1      74%  138 mm  pointed
+         3   144     24     2       6     1      82%  132 mm  rounded
+         4    96     80     2       6     5      43%   56 mm  looped
+
+    Layer 1: red pen
+      8 petals, pointed tips, 20% opening, 90 mm wide
+      1. Pin ring 96 to the paper, and call its top tooth 0.
+      2. Set wheel 60 so that hole 1 points at tooth 0.
+      3. With the pen in hole 1, roll 5 laps to close the line.
+
+    Layer 2: blue pen
+      6 petals, pointed tips, 59% opening, 78 mm wide
+      1. Leave ring 96 where it is.
+      2. Set wheel 80 so that hole 1 points at tooth 2, counting clockwise.
+      3. With the pen in hole 1, roll 5 laps to close the line.
+
+    """
+  with_box(() => {
+    write_file("box", small_box)
+    expect run_command("box 8 pointed 20% 90mm red 6 pointed blue")
+      == CommandResult { stdout: expected }
+  })
+}
+
 test "a request that the box can't meet exits with 1" with scenarios {
   with_box(() => {
     expect run_command("box 12 choice=3") == refused(1, "the box has only 2 choices for 12 petals")
