@@ -159,6 +159,7 @@ pub fn refusal(owned: Inventory, wishes: [Wish], ring: Int?) -> Text? {
 fn ranking(take ranked: List<Combination>, wish: Wish, ring_on_paper: Int?) -> List<Combination> {
   ranked.sort_by(it => it.laps)
   ranked.sort_by(it => (it.opening - 20).abs())
+  if wish.tips == :pointed { ranked.sort_by(it => it.wheel > it.ring / 2) }
   if ring_on_paper is some(ring) { ranked.sort_by(it => it.ring != ring) }
   ranked.sort_by(it => {
     points = it.opening - (wish.opening else it.opening)

@@ -72,6 +72,10 @@ pub spec fn fits_better(a: Rosette, b: Rosette, request: Request, pinned_ring: T
     return a.pair.ring == ring
   }
 
+  a_is_small = 2 * a.pair.wheel <= a.pair.ring
+  b_is_small = 2 * b.pair.wheel <= b.pair.ring
+  if request.tips == :pointed and a_is_small != b_is_small { return a_is_small }
+
   a_from_usual = (a.opening() - 20).abs()
   b_from_usual = (b.opening() - 20).abs()
   if a_from_usual != b_from_usual { return a_from_usual < b_from_usual }

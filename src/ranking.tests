@@ -52,6 +52,16 @@ test "the pinned ring is kept, unless another fits the request better" {
   expect ranked(gears, "12 27%", pinned_ring: 144) == "96/40/1 144/60/1"
 }
 
+test "only for pointed tips, a wheel of up to half the ring comes before the usual opening" {
+  // All of these are pointed. Wheel 60 has an opening of 20%, and wheel 36 has 33%.
+  gears = "ring 96; wheel 60 holes 54; wheel 36 holes 30"
+  expect ranked(gears, "8 pointed") == "96/36/1 96/60/1"
+  expect ranked(gears, "8 {each("", "rounded", "looped", "pointed 20%")}") == "96/60/1 96/36/1"
+
+  // Wheel 48 is exactly half of its ring, and has an opening of 1%. Wheel 24 has 53%.
+  expect ranked("ring 96; wheel 24 holes 22; wheel 48 holes 47", "3 pointed") == "96/48/1 96/24/1"
+}
+
 test "of two that look alike, the one with fewer laps comes first" {
   expect ranked("ring 96; wheel 56 holes 20; wheel 40 holes 28", "12") == "96/40/1 96/56/1"
 }
