@@ -2,7 +2,7 @@
 
 ## Open questions
 - What should `--ring` do when only another ring draws the petals, as with `18 --ring 96`? The ticket
-  doesn't say. A substitute from ring 96 would break rule 3, and a swap would break rule 12. So for now
+  doesn't say. A substitute from ring 96 would break rule 3, and a swap would break rule 11. So for now
   it's refused with exit code 1, and the message names a ring that can. The same goes for a substitute
   whose nearest count is only on another ring.
 
@@ -22,9 +22,7 @@
    all the way around.
 10. I'm told that a chain can't be made only when no combinations with the nearest petal counts make it.
     With `--ring`, only that ring's combinations count, and the message names the ring.
-11. Requests with no width and no `inside` get the same report and sheet as before those words came.
-12. With `--ring`, every combination that's listed or drawn is on that ring.
-13. Without `--ring`, every report and sheet is the same as before that option came.
+11. With `--ring`, every combination that's listed or drawn is on that ring.
 
 ## Other rules
 - A gear has 1 to 10,000 teeth, and a length is 0.01 to 100,000 mm. So a hole at a wheel's very

@@ -51,8 +51,9 @@ sheet, even a picture from another program.
 The petal count comes first. If nothing in your box draws it, you get the nearest count, labeled as a
 substitute, as in `tmp/main examples/box.txt 13`. Combinations are then ranked by their tips, by how
 many of the request's pens get a starting tooth of their own, by the points off the opening plus the
-millimeters off the width, by not needing a change of ring, by nearness to a 20% opening, and by fewer
-laps. An opening or a width that you didn't ask for counts as 0.
+millimeters off the width, by not needing a change of ring, by having a wheel with at most half of its
+ring's teeth if you asked for `pointed`, by nearness to a 20% opening, and by fewer laps. An opening or
+a width that you didn't ask for counts as 0.
 
 It exits with 1 if no wheel fits a ring, there's no such choice, the layers can't be nested, or the ring
 that you asked for isn't in the box or can't draw the petals. It exits with 2 for a mistake in the
@@ -89,6 +90,7 @@ nearest count to them, you're told of a ring that does, and no sheet is made or 
 ## Before you draw
 - A wheel that's only a few teeth smaller than its ring may jam.
 - A hole that doesn't line up with a tooth turns its layer a little from the preview.
+- A pointed tip may still have a narrow loop, if its wheel has more than half of the ring's teeth.
 - A layer with a very large opening is little more than a circle, whatever its tips are called.
 - The gap between nested layers is measured between the middles of their lines, so a broad pen takes
   some of it. The sheet's lines don't shrink with a very large flower, so they may hide a narrow gap.

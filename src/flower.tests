@@ -20,7 +20,7 @@ fn layers(words: Str) -> Text {
 test layers {
   "8 looped 10% red blue"  => "red 96/60/4 at 0, blue 96/60/4 at 6"
   "8 looped 10% choice=2"  => "crimson 96/60/9 at 0"
-  "5 looped 0% 24 pointed" => "crimson 105/63/6 at 0, royalblue 96/52/1 at 2"
+  "5 looped 0% 24 pointed" => "crimson 105/63/6 at 0, royalblue 144/42/1 at 3"
 }
 
 test "the sample box's pointed stars have no loops" {

@@ -159,6 +159,7 @@ data Misfit {
   pens_without_a_tooth: Int,  // that is, with no starting tooth of their own
   opening_and_width: Int,     // points off the one, plus millimeters off the other
   needs_ring_swap: Bool,
+  loops_at_points: Bool,  // Pointed tips were asked for, and the wheel is one that loops.
   from_usual_opening: Int,
   laps: Int,
 }
@@ -173,6 +174,7 @@ fn misfit(rosette: Rosette, request: Request, pinned_ring: Teeth?) -> Misfit {
     pens_without_a_tooth: max(request.layer_count() - rosette.pair.teeth_per_petal(), 0),
     opening_and_width: points_off + millimeters_off,
     needs_ring_swap: pinned_ring is some(ring) and ring != rosette.pair.ring,
+    loops_at_points: request.tips == :pointed and rosette.has_loops(),
     from_usual_opening: (rosette.opening() - usual_opening).abs(),
     laps: rosette.pair.laps(),
   }

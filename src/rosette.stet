@@ -49,9 +49,12 @@ fn Rosette.tip_radius(self) -> F64 {
   curvature_radius / @outer_radius()
 }
 
+// A wheel that covers the ring's center takes the pen more than halfway around it for each petal.
+// The loops may be so narrow that they're called pointed.
+pub fn Rosette.has_loops(self) -> Bool { 2 * @pair.wheel > @pair.ring }
+
 pub fn Rosette.tips(self) -> Tips {
-  // A wheel that covers the ring's center takes the pen more than halfway around it for each petal.
-  if 2 * @pair.wheel > @pair.ring {
+  if @has_loops() {
     if @tip_radius() < pointed_loop_radius { :pointed } else { :looped }
   } else {
     if @tip_radius() < pointed_star_radius { :pointed } else { :rounded }
