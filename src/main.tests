@@ -931,6 +931,110 @@ test "keeping the ring matters more than a small wheel" with scenarios {
   })
 }
 
+test "two requests with like layers take turns across a petal" with scenarios {
+  expected = """
+    8 petals, pointed tips (3 choices)
+    choice  ring  wheel  hole  petals  laps  opening  width  tips
+       > 1    96     36     1       8     3      33%  90 mm  pointed
+         2    96     60     1       8     5      20%  90 mm  pointed
+         3    96     60     2       8     5      20%  60 mm  looped
+
+    8 petals, looped tips (3 choices)
+    choice  ring  wheel  hole  petals  laps  opening  width  tips
+       > 1    96     60     2       8     5      20%  60 mm  looped
+         2    96     60     1       8     5      20%  90 mm  pointed
+         3    96     36     1       8     3      33%  90 mm  pointed
+
+    Layer 1: red pen
+      8 petals, pointed tips, 33% opening, 90 mm wide
+      1. Pin ring 96 to the paper, and call its top tooth 0.
+      2. Set wheel 36 so that hole 1 points at tooth 0.
+      3. With the pen in hole 1, roll 3 laps to close the line.
+
+    Layer 2: blue pen
+      8 petals, pointed tips, 33% opening, 90 mm wide
+      1. Leave ring 96 where it is.
+      2. Set wheel 36 so that hole 1 points at tooth 6, counting clockwise.
+      3. With the pen in hole 1, roll 3 laps to close the line.
+
+    Layer 3: green pen
+      8 petals, looped tips, 20% opening, 60 mm wide
+      1. Leave ring 96 where it is.
+      2. Set wheel 60 so that hole 2 points at tooth 3, counting clockwise.
+      3. With the pen in hole 2, roll 5 laps to close the line.
+
+    Layer 4: orange pen
+      8 petals, looped tips, 20% opening, 60 mm wide
+      1. Leave ring 96 where it is.
+      2. Set wheel 60 so that hole 2 points at tooth 9, counting clockwise.
+      3. With the pen in hole 2, roll 5 laps to close the line.
+
+    """
+  with_box(() => {
+    write_file("box", small_box)
+    expect run_command("box 8 pointed red blue 8 looped green orange")
+      == CommandResult { stdout: expected }
+  })
+}
+
+test "like layers take their teeth by each pen's place in its own request" with scenarios {
+  expected = """
+    8 petals (3 choices)
+    choice  ring  wheel  hole  petals  laps  opening  width  tips
+         1    96     60     1       8     5      20%  90 mm  pointed
+       > 2    96     60     2       8     5      20%  60 mm  looped
+         3    96     36     1       8     3      33%  90 mm  pointed
+
+    8 petals, looped tips (3 choices)
+    choice  ring  wheel  hole  petals  laps  opening  width  tips
+       > 1    96     60     2       8     5      20%  60 mm  looped
+         2    96     60     1       8     5      20%  90 mm  pointed
+         3    96     36     1       8     3      33%  90 mm  pointed
+
+    Layer 1: red pen
+      8 petals, looped tips, 20% opening, 60 mm wide
+      1. Pin ring 96 to the paper, and call its top tooth 0.
+      2. Set wheel 60 so that hole 2 points at tooth 0.
+      3. With the pen in hole 2, roll 5 laps to close the line.
+
+    Layer 2: blue pen
+      8 petals, looped tips, 20% opening, 60 mm wide
+      1. Leave ring 96 where it is.
+      2. Set wheel 60 so that hole 2 points at tooth 6, counting clockwise.
+      3. With the pen in hole 2, roll 5 laps to close the line.
+
+    Layer 3: green pen
+      8 petals, looped tips, 20% opening, 60 mm wide
+      1. Leave ring 96 where it is.
+      2. Set wheel 60 so that hole 2 points at tooth 2, counting clockwise.
+      3. With the pen in hole 2, roll 5 laps to close the line.
+
+    Layer 4: orange pen
+      8 petals, looped tips, 20% opening, 60 mm wide
+      1. Leave ring 96 where it is.
+      2. Set wheel 60 so that hole 2 points at tooth 4, counting clockwise.
+      3. With the pen in hole 2, roll 5 laps to close the line.
+
+    Layer 5: gold pen
+      8 petals, looped tips, 20% opening, 60 mm wide
+      1. Leave ring 96 where it is.
+      2. Set wheel 60 so that hole 2 points at tooth 8, counting clockwise.
+      3. With the pen in hole 2, roll 5 laps to close the line.
+
+    Layer 6: navy pen
+      8 petals, looped tips, 20% opening, 60 mm wide
+      1. Leave ring 96 where it is.
+      2. Set wheel 60 so that hole 2 points at tooth 10, counting clockwise.
+      3. With the pen in hole 2, roll 5 laps to close the line.
+
+    """
+  with_box(() => {
+    write_file("box", small_box)
+    expect run_command("box 8 choice=2 red blue 8 looped green orange gold navy")
+      == CommandResult { stdout: expected }
+  })
+}
+
 test "a request that the box can't meet exits with 1" with scenarios {
   with_box(() => {
     expect run_command("box 12 choice=3") == refused(1, "the box has only 2 choices for 12 petals")
