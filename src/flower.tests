@@ -57,3 +57,59 @@ test "a layer takes another line's tooth before it retraces its own" {
   expect flower.layers.map(layer => layer.start) == [0, 1, 2, 1]
   expect flower.retraced_by(3) is none
 }
+
+// With one ring, the number of pens doesn't change a request's gears. These counts have 24, 12, 8
+// and 3 teeth across a petal.
+const one_ring_box = """
+  scale 96 teeth 96 mm
+  ring 96
+  wheel 24 holes 9 6
+  wheel 36 holes 15 9
+  wheel 40 holes 17 8
+  wheel 45 holes 19 10
+  """
+
+const counts_tried = [4, 8, 12, 32]
+
+type CountTried = Size where it < 4
+type OneToSix = Int where 1 <= it <= 6
+data Shape { count: CountTried, is_second_choice: Bool, pens: OneToSix }
+type Shapes = List<Shape> where 1 <= it.size <= 6
+
+fn starts_of(shapes: [Shape]) -> List<Int> {
+  words = shapes.map(it => {
+    "{counts_tried[it.count]} choice={1 + Int(it.is_second_choice)}{" red".repeat(it.pens)}"
+  })
+
+  design(inventory.parse(one_ring_box), requests.parse(words.join(" "))).layers.map(it => it.start)
+}
+
+test "like requests with as many pens as each other are each spread evenly" {
+  (count, pens, copies) = (each(0..4), each(1..=6), each(1..=6))
+  teeth = 96 / counts_tried[count]
+  if pens * copies > teeth { return }
+  starts = starts_of(List.filled(copies, Shape { count, is_second_choice: false, pens }))
+  for own in starts.chunks(pens) {
+    around = own.sorted() + [own.sorted()[0] + teeth]
+    gaps = List.filled_by(pens, at => around[at + 1] - around[at])
+    expect gaps.all(gap => gaps.all(other => gap - other <= 1))
+  }
+}
+
+test "like layers take their teeth in order of fraction, if there's one each" (shapes: Shapes) {
+  // If each pen is a request of its own, they take the teeth in the order asked.
+  alone = shapes.flat_map(it => List.filled(it.pens, Shape { ..it, pens: 1 }))
+  in_sequence = starts_of(alone)
+  sixtieths = shapes.flat_map(it => List.filled_by(it.pens, place => 60 * place / it.pens))
+
+  var expected = copy in_sequence
+  for count, petals in counts_tried {
+    alike = List.filled_by(alone.size, at => at).filter(at => alone[at].count == count)
+    if alike.size > 96 / petals { continue }
+    for place, at in alike.sorted_by(at => (sixtieths[at], at)) {
+      expected[at] = in_sequence[alike[place]]
+    }
+  }
+
+  expect starts_of(shapes) == expected
+}
