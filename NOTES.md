@@ -44,8 +44,12 @@
 - Layers with the same ring and petal count are spread evenly across one petal. Each other set of
   layers is then turned to put the fewest tips in line with those of the sets before it, and then to
   keep as far as it can from the nearest layer, from the next nearest, and so on.
-- If there are more such layers than teeth between two tips, each extra one takes the least used tooth
-  that gives it a line of its own. If none does, it retraces another layer, and says so.
+- Such layers take their teeth in order of a fraction: the pen's place among its own request's pens,
+  counting from 0, over that request's number of pens. A tie goes to the earlier request. They're still
+  numbered and drawn in the order asked.
+- If there are more such layers than teeth between two tips, they take them in the order asked, and
+  each extra one takes the least used tooth that gives it a line of its own. If none does, it retraces
+  another layer, and says so.
 - A layer says so if its tips aren't the kind asked for, its opening is more than 5 points off, or its
   width is more than 5 mm off, in that order.
 - A width is compared with a combination's as that's printed, but `inside` goes by exact measurements.

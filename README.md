@@ -135,7 +135,8 @@ or drawn, even the numbers in the steps and the messages, except where a rule sa
 - **Staggering.** Every layer starts on a whole tooth, less than a petal from the top. Layers with the
   same ring and petal count only share a tooth once every tooth across that petal is taken.
   A layer only retraces another's line if it would from every tooth, with the gears that were picked.
-  Spreading like layers evenly, and turning other layers away from them, is only tested.
+  Spreading like layers evenly, the order in which they take their teeth, and turning other layers
+  away from them are only tested.
 
 ### Checked on every run
 The sheet isn't saved over a list of gears. It's proved that the program has no other way to change a

@@ -12,9 +12,17 @@ import ./stagger
 // A request, the combinations that were ranked for it, and the position of the one that's drawn.
 pub data Pick { request: Request, ranked: List<Rosette>, chosen: Size } where chosen < ranked.size
 
+// `place` is its pen's place among the request's pens, counting from 0.
 // `start` is the ring tooth at which the first tip is drawn, counted clockwise from the top.
 // If the layer is inside the next request, `outer` is the position of that request's first layer.
-pub data Layer { request: Frozen<Request>, rosette: Rosette, pen: Pen, start: Int, outer: Int? }
+pub data Layer {
+  request: Frozen<Request>,
+  rosette: Rosette,
+  pen: Pen,
+  place: Size,
+  start: Int,
+  outer: Int?,
+}
 
 pub data Flower { picks: List<Pick>, layers: List<Layer> }
 
@@ -30,6 +38,10 @@ pub fn Pick.rosette(self) -> read Rosette { @ranked[@chosen] }
 fn Layer.line(self) -> stagger.Line {
   stagger.Line { pair: @rosette.pair, distance: @rosette.hole.distance }
 }
+
+// How far across a petal the layer would start, if its request had the petal to itself. Equal
+// fractions round to the same float, so they tie.
+fn Layer.fraction(self) -> F64 { F64(@place) / F64(@request.pens.size) }
 
 pub fn is_substitute(rosette: Rosette, request: Request) -> Bool {
   rosette.pair.petals() != request.petals
@@ -206,7 +218,9 @@ fn Pick.unstaggered_layers(self, layers_before: Size) -> List<Layer> {
 
   request = Frozen.of(@request)
   outer = if @request.is_inside { some(layers_before + @request.pens.size) } else { none }
-  @request.pens.map(pen => Layer { request, rosette: @rosette(), pen, start: 0, outer })
+  List.filled_by(@request.pens.size, place => {
+    Layer { request, rosette: @rosette(), pen: @request.pens[place], place, start: 0, outer }
+  })
 }
 
 fn staggered(take layers: List<Layer>) -> List<Layer> {
@@ -220,7 +234,7 @@ fn staggered(take layers: List<Layer>) -> List<Layer> {
   }
 
   lines = layers.map(layer => layer.line())
-  starts = stagger.starting_teeth(lines)
+  starts = stagger.starting_teeth(lines, layers.map(layer => layer.fraction()))
   for index, edit layer in layers { layer.start = starts[index] }
 
   spec patterns = stagger.patterns_of(lines)

@@ -116,7 +116,10 @@ pub spec fn is_new_or_forced(line: Line, start: Int, lines: [Line], starts: [Int
 pub fn patterns_of(lines: [Line]) -> List<Pattern> { lines.map(line => pattern(line.pair)) }
 
 // Returns each layer's starting tooth, counted clockwise from the top of its ring.
-pub fn starting_teeth(lines: [Line]) -> List<Int> {
+// Layers of one pattern take their teeth in the order of their `fractions`, and a tie goes to the
+// earlier layer. If there are too few teeth, they go in their own order.
+pub fn starting_teeth(lines: [Line], fractions: [F64]) -> List<Int> {
+  require fractions.size == lines.size
   claim result.size == lines.size
   claim every i in 0..lines.size { 0 <= result[i] < lines[i].pair.teeth_per_petal() }
 
@@ -137,12 +140,14 @@ pub fn starting_teeth(lines: [Line]) -> List<Int> {
 
   patterns = patterns_of(lines)
   shifts = choose_shifts(patterns)
+  order = List.filled_by(lines.size, index => index).sorted_by(index => fractions[index])
   var starts = List<Int>()
   for index, current in patterns {
     invariant starts.size == index
+    invariant every i in 0..index { 0 <= starts[i] < lines[i].pair.teeth_per_petal() }
     invariant every i in 0..index {
       if patterns[..i].count_of(patterns[i]) < patterns[i].spacing {
-        starts[i] == start_at(patterns, i, shifts.get(patterns[i]) else 0)
+        starts[i] == start_at(patterns, order, i, shifts.get(patterns[i]) else 0)
       } else {
         is_new_or_forced(lines[i], starts[i], lines[..i], starts[..i])
       }
@@ -150,7 +155,7 @@ pub fn starting_teeth(lines: [Line]) -> List<Int> {
 
     shift = shifts.get(current) else panic("every pattern has a shift")
     if patterns[..index].count(other => other == current) < current.spacing {
-      starts.push(start_at(patterns, index, shift))
+      starts.push(start_at(patterns, order, index, shift))
     } else {
       starts.push(shared_tooth(lines[index], lines[..index], starts))
     }
@@ -163,34 +168,57 @@ pub fn starting_teeth(lines: [Line]) -> List<Int> {
       }
     }
   } by {
-    starts_differ(patterns, i, j, shifts.get(patterns[j]) else 0)
+    starts_differ(patterns, order, i, j, shifts.get(patterns[j]) else 0)
   }
 
   starts
 }
 
-fn start_at(patterns: [Pattern], index: Size, shift: Size) -> Int {
-  current = patterns[index]
-  place = patterns[..index].count(other => other == current)
-  spread(place, patterns.count(other => other == current), current.spacing, shift)
+// The positions of one pattern's layers, as they come in `order`, which lists every layer's.
+fn alike_in_order(patterns: [Pattern], order: [Int], current: Pattern) -> List<Int> {
+  order.filter(other => patterns.get(other) == current)
 }
 
-proof fn starts_differ(patterns: [Pattern], i: Size, j: Size, shift: Size) {
+// The layer's place among those of its pattern, which are `alike`.
+fn place_of(patterns: [Pattern], alike: [Int], index: Size) -> Size {
+  current = patterns[index]
+  if alike.size > current.spacing { return patterns[..index].count(other => other == current) }
+  alike.find(index) else panic("every layer is in the order")
+}
+
+fn start_at(patterns: [Pattern], order: [Int], index: Size, shift: Size) -> Int {
+  claim 0 <= result < patterns[index].spacing
+
+  current = patterns[index]
+  alike = alike_in_order(patterns, order, current)
+  spread(place_of(patterns, alike, index), alike.size, current.spacing, shift)
+}
+
+proof fn starts_differ(patterns: [Pattern], order: [Int], i: Size, j: Size, shift: Size) {
   require i < j < patterns.size
+  require order.has(i), order.has(j)
   claim if patterns[i] == patterns[j]
       and patterns[..j].count_of(patterns[j]) < patterns[j].spacing {
     patterns[..i].count_of(patterns[i]) < patterns[i].spacing
-      and start_at(patterns, i, shift) != start_at(patterns, j, shift)
+      and start_at(patterns, order, i, shift) != start_at(patterns, order, j, shift)
   }
 
   current = patterns[j]
-  count = patterns.count(other => other == current)
-  first = patterns[..i].count(other => other == current)
-  second = patterns[..j].count(other => other == current)
-  if patterns[i] == current and second < current.spacing {
+  if patterns[i] == current and patterns[..j].count_of(current) < current.spacing {
+    alike = alike_in_order(patterns, order, current)
+    first = place_of(patterns, alike, i)
+    second = place_of(patterns, alike, j)
+
     // The two layers have different places among those of their pattern.
-    prove first < second < count
-    spread_differs(first, second, count, current.spacing, shift)
+    prove patterns[..i].count_of(current) < patterns[..j].count_of(current)
+    prove alike.has(i) and alike.has(j)
+    prove if alike.size <= current.spacing { alike[first] == i and alike[second] == j }
+    prove if alike.size > current.spacing {
+      first == patterns[..i].count_of(current) and second == patterns[..j].count_of(current)
+    }
+
+    prove first != second and max(first, second) < min(alike.size, current.spacing)
+    spread_differs(min(first, second), max(first, second), alike.size, current.spacing, shift)
   }
 }
 

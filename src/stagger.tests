@@ -3,7 +3,10 @@ fn lines_of(layers: [(Teeth, Teeth)]) -> List<Line> {
   layers.map(((ring, wheel)) => Line { pair: Pair { ring, wheel }, distance: 5 })
 }
 
-fn starts(layers: [(Teeth, Teeth)]) -> List<Int> { starting_teeth(lines_of(layers)) }
+// Each layer is the only one of its request.
+fn teeth_in_turn(lines: [Line]) -> List<Int> { starting_teeth(lines, lines.map(_ => 0.0)) }
+
+fn starts(layers: [(Teeth, Teeth)]) -> List<Int> { teeth_in_turn(lines_of(layers)) }
 
 test "layers with the same petals share the gap between two tips evenly" {
   expect starts([]) == []
@@ -80,7 +83,7 @@ fn lines_in(mix: Mix) -> List<Line> { lines_of(mix.map(at => patterns_tried[at])
 
 test "like layers are spread as evenly as whole teeth allow" (mix: Mix) {
   patterns = patterns_of(lines_in(mix))
-  teeth = starting_teeth(lines_in(mix))
+  teeth = teeth_in_turn(lines_in(mix))
   for current in patterns {
     var alike = List<Int>()
     for at, other in patterns {
@@ -99,7 +102,7 @@ test "like layers are spread as evenly as whole teeth allow" (mix: Mix) {
 
 test "no turn of a later set would keep its tips further from those before it" (mix: Mix) {
   patterns = patterns_of(lines_in(mix))
-  teeth = starting_teeth(lines_in(mix))
+  teeth = teeth_in_turn(lines_in(mix))
   for first, current in patterns {
     earlier = patterns[..first]
     if earlier.has(current) { continue }
@@ -142,7 +145,7 @@ fn pairings(patterns: [Pattern], first: Size) -> List<(Int, Int)> {
 test "no turn of a later set would put fewer tips in line with those before it" (mix: Mix) {
   lines = lines_in(mix)
   patterns = patterns_of(lines)
-  teeth = starting_teeth(lines)
+  teeth = teeth_in_turn(lines)
   for first, current in patterns {
     if patterns[..first].has(current) { continue }
 
@@ -164,7 +167,7 @@ test "no turn of a later set would put fewer tips in line with those before it" 
 
 test "no turn of a later set would move it away from one layer, and nearer to none" (mix: Mix) {
   patterns = patterns_of(lines_in(mix))
-  teeth = starting_teeth(lines_in(mix))
+  teeth = teeth_in_turn(lines_in(mix))
   for first, current in patterns {
     if patterns[..first].has(current) { continue }
     for turn in 1..current.spacing {
