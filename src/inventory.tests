@@ -75,6 +75,11 @@ test "a length has to be a positive number" {
   expect mistake_after_scale("wheel 40 holes {word}").starts_with("2: '{word}' isn't a length")
 }
 
+test "the advice for a bad line has holes that fit its wheel" {
+  expect mistake_after_scale("wheel 40")
+    == "2: expected a line like 'ring 96', 'wheel 40 holes 12 10.5 9' or 'scale 96 teeth 72 mm'"
+}
+
 test "a line of another form is refused" {
   line = each("ring", "ring 96 105", "wheel 40", "wheel 40 holes", "scale 96", "rack 150")
   expect mistake_after_scale(line).starts_with("2: expected a line like")
