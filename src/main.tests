@@ -1053,6 +1053,27 @@ test "the help explains the box and the requests" with scenarios {
   })
 }
 
+test "every line that's suggested for a box can be copied into one" with scenarios {
+  with_box(() => {
+    var suggested = List<Text>()
+    for mistake in ["rack 150", "ring 96"] {
+      write_file("box", mistake)
+      advice = run_command("box 12").stderr.cut_text("a line like ").1 else panic("it has advice")
+      for at, part in advice.split('\'').list() {
+        if at % 2 == 1 { suggested.push_unique(part) }
+      }
+    }
+
+    // In the help, each line is followed by two spaces and what it means.
+    help = run_command("--help").stdout.cut_text("like these:\n").1 else panic("it has a sample")
+    shown = help.cut_text("\n\n").0.lines().map(line => Text(line.trim().cut_text("  ").0))
+
+    write_file("box", each(suggested, shown).join("\n"))
+    ran = run_command("box 12")
+    expect ran.stderr == "" and ran.exit_code == 0
+  })
+}
+
 test "a reader that goes away ends the tool with 141" with scenarios {
   with_box(() => {
     process = start_command("box 12")
