@@ -86,7 +86,8 @@ fn parse_entry(words: [Str]) -> Entry {
     ["wheel", teeth, "holes", _, ..] =>
       :wheel(Wheel { teeth: parse_teeth(teeth), holes: parse_holes(words[3..]) })
     else => fail BadEntry {
-      message: "expected a line like 'ring 96', 'wheel 40 holes 17 15.5' or 'scale 96 teeth 72 mm'",
+      message: "expected a line like 'ring 96', 'wheel 40 holes 12 10.5 9' "
+        + "or 'scale 96 teeth 72 mm'",
     }
   }
 }
