@@ -1030,7 +1030,7 @@ test "like layers take their teeth by each pen's place in its own request" with 
     """
   with_box(() => {
     write_file("box", small_box)
-    expect run_command("box 8 choice=2 red blue 8 looped green orange gold navy")
+    expect run_command("box 8 CHOICE=2 red blue 8 looped green orange gold navy")
       == CommandResult { stdout: expected }
   })
 }

@@ -93,6 +93,11 @@ test "a choice belongs to the petal count before it" {
   expect parse("12 choice=3 8").map(request => request.choice) == [some(3), none]
 }
 
+test "a choice may be in capitals" {
+  expect parse("12 CHOICE=2")[0].choice == 2
+  expect summary("12 choice=1 Choice=2") == "Choice=2 is a second choice for one petal count"
+}
+
 test "a pen has to be a color that shows" {
   word = each("loopy", "transparent", "#ff000080")
   expect parse("12 {word}") fails BadWord { .. }
