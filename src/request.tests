@@ -98,6 +98,16 @@ test "a choice may be in capitals" {
   expect summary("12 choice=1 Choice=2") == "Choice=2 is a second choice for one petal count"
 }
 
+test "any of a request's letters may be capitals" (capitals: [Bool; 64]) {
+  typed = "8 {each(Tips.all).name} 30% 70mm choice=2 red #c0f inside 16"
+  var mixed = copy typed.bytes
+  for at, edit letter in mixed {
+    if capitals[at] { letter = letter.upper_ascii() }
+  }
+
+  expect parse(mixed.utf8_lossy()) == parse(typed)
+}
+
 test "a pen has to be a color that shows" {
   word = each("loopy", "transparent", "#ff000080")
   expect parse("12 {word}") fails BadWord { .. }
