@@ -25,7 +25,7 @@ Copy examples/box.txt, whose measurements are made up, and put in your own.
     wheel 84 holes 1=28 10=21.5     # or only some holes, by their numbers
 
 ## Asking for a flower
-Each request is a petal count, followed by any of these:
+Each request is a petal count, followed by any of these, which may be in capitals:
 
 | Word | What it asks for |
 |-|-|

@@ -63,7 +63,7 @@ fn Request.add_word(edit self, word: Str) {
     if @width is not none { fail refuse(word, "is a second width for one petal count") }
     @width = parse_width(digits)
       else fail refuse(word, "isn't a width in whole millimeters, from 1mm to 100000mm")
-  } else if word.strip_prefix("choice=") is some(digits) {
+  } else if word.lower_ascii().strip_prefix("choice=") is some(digits) {
     if @choice is not none { fail refuse(word, "is a second choice for one petal count") }
     number = digits.to_int() else fail refuse(word, "needs a number, as in choice=2")
     @choice = Positive.of(number) else fail refuse(word, "isn't a choice, since they count from 1")
