@@ -289,6 +289,8 @@ test "a mistake in the request or the box is explained" with scenarios {
   with_box(() => {
     expect run_command("box 12 120%") == refused(2, "'120%' isn't from 0% to 100%")
     expect run_command("box -3") == refused(2, "'-3' is too few petals")
+    expect run_command("box 99999999999999999999")
+      == refused(2, "'99999999999999999999' is too many petals")
     expect run_command("box") == refused(2, "ask for some petals, as in 12 looped 30% red")
     expect run_command("lost 12") == refused(2, "\"lost\": no such file or folder")
     write_file("typo", "ring 96\nring 1o5")

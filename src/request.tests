@@ -93,6 +93,19 @@ test "a choice belongs to the petal count before it" {
   expect parse("12 choice=3 8").map(request => request.choice) == [some(3), none]
 }
 
+test "a count that's too large to read is too many petals, in any request" {
+  count = each("9223372036854775808", "99999999999999999999", "+99999999999999999999")
+  expect summary("{each("", "12 ", "12 red inside ")}{count}{each("", " red 8")}")
+    == "{count} is too many petals"
+}
+
+test "no other long word is too many petals" {
+  expect parse("9223372036854775807")[0].petals == Int.max_value()
+  expect parse("00000000000000000000012")[0].petals == 12
+  word = each("99999999999999999999%", "99999999999999999999x", "-99999999999999999999")
+  expect summary(word).starts_with("{word} needs a petal count before it")
+}
+
 test "a choice may be in capitals" {
   expect parse("12 CHOICE=2")[0].choice == 2
   expect summary("12 choice=1 Choice=2") == "Choice=2 is a second choice for one petal count"
