@@ -54,6 +54,17 @@ fn says_inside(word: Str) -> Bool { word.equals_no_case_ascii("inside") }
 
 fn refuse(word: Str, reason: Str) -> BadWord { BadWord { word, reason } }
 
+// Returns none for a word that isn't a plain number.
+fn parse_petals(word: Str) -> Positive? {
+  number = word.parse_int() catch e {
+    if e is :too_large and not word.starts_with("-") { fail refuse(word, "is too many petals") }
+    return none
+  }
+
+  petals = Positive.of(number) else fail refuse(word, "is too few petals")
+  petals
+}
+
 fn Request.add_word(edit self, word: Str) {
   if word.strip_suffix("%") is some(digits) {
     if @opening is not none { fail refuse(word, "is a second opening for one petal count") }
@@ -146,8 +157,7 @@ pub fn parse(text: Str, ring: Teeth? = none) -> List<Request> {
 
   var requests = List<Request>(), last_inside = ""
   for word in text.replace(",", " ").words() {
-    if word.to_int() is some(number) {
-      petals = Positive.of(number) else fail refuse(word, "is too few petals")
+    if parse_petals(word) is some(petals) {
       requests.push(Request { petals, ring, is_around: requests.last()?.is_inside else false })
     } else {
       edit request = requests.last()
