@@ -1037,6 +1037,22 @@ test "like layers take their teeth by each pen's place in its own request" with 
   })
 }
 
+test "an option that's given twice is refused, and no sheet is made" with scenarios {
+  (options, name) = each(
+    ("--ring abc --ring 96", "--ring"),
+    ("--ring 96 --ring=96", "--ring"),
+    ("--top 1 red --top 2", "--top"),
+    ("-o a.svg -o b.svg", "-o"),
+    ("-o - --out a.svg", "--out"),
+    ("--out=a.svg -ob.svg", "-o"),
+  )
+  with_box(() => {
+    ran = run_command("box 12 {options}")
+    expect ran.exit_code == 2 and ran.stdout == "" and ran.stderr.contains("{name} was given twice")
+    expect read_file("a.svg") is none and read_file("b.svg") is none
+  })
+}
+
 test "a request that the box can't meet exits with 1" with scenarios {
   with_box(() => {
     expect run_command("box 12 choice=3") == refused(1, "the box has only 2 choices for 12 petals")
