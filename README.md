@@ -42,7 +42,7 @@ changed. Use a whole number, or put a space after the comma. Every other comma i
 a space, as in `12, 24`, `12,red,blue` and `25%,24`. The name of the box or the sheet may have any comma.
 
 `-o FILE` saves the sheet, and `-o -` prints only the sheet. `--top N` lists N combinations for each
-request, in place of five. `--ring 144` draws the whole flower on ring 144.
+request, in place of five. `--ring 144` draws the whole flower on ring 144. Each may be given once.
 
 `-o` only replaces an ordinary file if it's empty or begins with `<svg`, and a link goes by the file
 that it leads to. So a list of gears is safe, but any file that begins with `<svg` is taken for a

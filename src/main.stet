@@ -182,7 +182,7 @@ fn report_error(exit_code: u8, message: Str) -> u8 {
 }
 
 fn main() -> u8 {
-  options = cli.read<Options>("flower") catch e { return cli.report(e) }
+  options = cli.read<Options>("flower", reject_repeats: true) catch e { return cli.report(e) }
   run(options) catch failure {
     return match failure {
       :not_in_box(message) => report_error(1, message)

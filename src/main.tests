@@ -1042,13 +1042,12 @@ test "an option that's given twice is refused, and no sheet is made" with scenar
     ("--ring abc --ring 96", "--ring"),
     ("--ring 96 --ring=96", "--ring"),
     ("--top 1 red --top 2", "--top"),
-    ("-o a.svg -o b.svg", "-o"),
+    ("-o a.svg -o b.svg", "--out"),
     ("-o - --out a.svg", "--out"),
-    ("--out=a.svg -ob.svg", "-o"),
+    ("--out=a.svg -ob.svg", "--out"),
   )
   with_box(() => {
-    ran = run_command("box 12 {options}")
-    expect ran.exit_code == 2 and ran.stdout == "" and ran.stderr.contains("{name} was given twice")
+    expect run_command("box 12 {options}") == refused(2, "{name} was given twice (see --help)")
     expect read_file("a.svg") is none and read_file("b.svg") is none
   })
 }
