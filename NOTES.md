@@ -1,10 +1,7 @@
 # Notes
 
 ## Open questions
-- What should `--ring` do when only another ring draws the petals, as with `18 --ring 96`? The ticket
-  doesn't say. A substitute from ring 96 would break rule 3, and a swap would break rule 11. So for now
-  it's refused with exit code 1, and the message names a ring that can. The same goes for a substitute
-  whose nearest count is only on another ring.
+None.
 
 ## Rules that must always hold
 1. The petals and laps that I'm told are exactly what my gears draw: the line closes on that lap, and
@@ -35,6 +32,7 @@
   wheel's are *pointed* if the pen turns them within 4%, and otherwise *rounded*. That goes for a hole
   near a wheel's center too.
 - Layers may use different rings. The instructions say when to swap them.
+- Each color's name is a pen, so `navy blue` draws two layers.
 - The first word with a comma between digits is reported ahead of any other mistake in the requests.
 - A request that names no pen gets a color that no other layer has, while any of seven is free.
 - The ranking counts only a request's own pens, and not the teeth that earlier requests took. So a
@@ -53,7 +51,8 @@
 - A layer says so if its tips aren't the kind asked for, its opening is more than 5 points off, or its
   width is more than 5 mm off, in that order.
 - A width is compared with a combination's as that's printed, but `inside` goes by exact measurements.
-- If two petal counts are equally near to a request's, a chain may use either.
+- If two petal counts are equally near to a request's, a chain may use either. Two requests for one
+  count may get different substitutes.
 - A heading, and the message for a `choice` that doesn't exist, give the width, `around the one before`,
   `inside the next` and `on ring 144`, in that order after the opening.
 - A nested layer's summary names the first layer of the next request.

@@ -1,4 +1,7 @@
 # Reviews
+The owner has settled every question below. `-o` no longer replaces a file that isn't a sheet, each
+request's pens take turns across a petal, and `pointed` prefers a wheel that makes no loops. The rest
+stay as they were.
 
 ## 2027-01-06, at c303045
 **No bug found.**
