@@ -209,15 +209,9 @@ proof fn starts_differ(patterns: [Pattern], order: [Int], i: Size, j: Size, shif
     first = place_of(patterns, alike, i)
     second = place_of(patterns, alike, j)
 
-    // The two layers have different places among those of their pattern.
+    // The two layers have different places among those of their pattern, in either order.
     prove patterns[..i].count_of(current) < patterns[..j].count_of(current)
-    prove alike.has(i) and alike.has(j)
-    prove if alike.size <= current.spacing { alike[first] == i and alike[second] == j }
-    prove if alike.size > current.spacing {
-      first == patterns[..i].count_of(current) and second == patterns[..j].count_of(current)
-    }
-
-    prove first != second and max(first, second) < min(alike.size, current.spacing)
+    prove first != second
     spread_differs(min(first, second), max(first, second), alike.size, current.spacing, shift)
   }
 }
