@@ -27,6 +27,12 @@ grep -qF 'roll 9,999 laps' out
 [ "$(grep -c '^Layer ' out)" = 101 ]
 [ "$(tail -n 1 huge.svg)" = '</svg>' ]
 
+# Two like requests take turns at all 5,000 teeth across a petal, and none is used twice.
+pens=$(yes red | head -n 2500)
+"$PROGRAM" huge.txt 2 pointed $pens 2 $pens > out
+sed -n 's/.* points at tooth \([0-9]*\).*/\1/p' out > teeth
+{ seq 0 2 4998; seq 1 2 4999; } | cmp - teeth
+
 # A chain of 100 requests, each with hundreds of combinations: far too many to try every way.
 {
   echo 'scale 1 teeth 10 mm'
