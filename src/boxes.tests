@@ -1,5 +1,9 @@
-// Generates boxes of gears at any scale, and writes them out as the teacher would.
+// Boxes of gears for the tests: the one in examples/, and generated ones at any scale.
 import ./inventory { Hole, Inventory, Millimeters, Scale, Wheel }
+
+const example_listing: [u8] = embed "../examples/box.txt"
+
+pub fn example() -> Inventory { inventory.parse(example_listing.utf8_lossy()) }
 
 // The rings share factors, so that several often draw one petal count.
 const ring_sizes = [24, 36, 45, 48, 53]

@@ -1,11 +1,8 @@
+import ./boxes
 import ./inventory
 import ./request as requests
 
-const sample: [u8] = embed "../examples/box.txt"
-
-fn from_sample(words: Str) -> Flower {
-  design(inventory.parse(sample.utf8_lossy()), requests.parse(words))
-}
+fn from_sample(words: Str) -> Flower { design(boxes.example(), requests.parse(words)) }
 
 // Each layer is shown as its pen, ring/wheel/hole and starting tooth.
 fn layers(words: Str) -> Text {
@@ -60,7 +57,7 @@ test "a layer takes another line's tooth before it retraces its own" {
 
 // With one ring, the number of pens doesn't change a request's gears. These counts have 24, 12, 8
 // and 3 teeth across a petal.
-const one_ring_box = """
+const four_counts_box = """
   scale 96 teeth 96 mm
   ring 96
   wheel 24 holes 9 6
@@ -81,7 +78,8 @@ fn starts_of(shapes: [Shape]) -> List<Int> {
     "{counts_tried[it.count]} choice={1 + Int(it.is_second_choice)}{" red".repeat(it.pens)}"
   })
 
-  design(inventory.parse(one_ring_box), requests.parse(words.join(" "))).layers.map(it => it.start)
+  design(inventory.parse(four_counts_box), requests.parse(words.join(" "))).layers
+    .map(it => it.start)
 }
 
 test "like requests with as many pens as each other are each spread evenly" {

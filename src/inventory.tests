@@ -1,7 +1,5 @@
 import ./boxes { SampleBox }
 
-const sample: [u8] = embed "../examples/box.txt"
-
 // The mistake in a file whose first line is a scale of one millimeter across for each tooth.
 fn mistake_after_scale(text: Str) -> Text {
   _ = parse("scale 96 teeth 96 mm\n{text}") catch mistake {
@@ -39,7 +37,7 @@ test "a hole has to be inside its wheel, at any scale" (box: SampleBox) {
 }
 
 test "the sample box is read" {
-  owned = parse(sample.utf8_lossy())
+  owned = boxes.example()
   expect owned.rings == [96, 105, 144] and owned.wheels.size == 16
 }
 

@@ -162,8 +162,6 @@ test "chains and choices on one ring agree with the plain version" (
 
 // Few generated boxes draw one count's pointed tips with both a small wheel and a large one. An
 // opening or a width would nearly always decide before the wheel does.
-const sample_box: [u8] = embed "../examples/box.txt"
-
 test "requests for pointed tips agree with the plain version" (wishes: Wishes) with scenarios {
   pointed = wishes.map(wish => Wish {
     ..wish,
@@ -173,7 +171,7 @@ test "requests for pointed tips agree with the plain version" (wishes: Wishes) w
     is_inside: false,
   })
 
-  check_against_plain(inventory.parse(sample_box.utf8_lossy()), pointed, 40)
+  check_against_plain(boxes.example(), pointed, 40)
 }
 
 // The words beside the pictures on a sheet's cards.

@@ -4,11 +4,7 @@ import ./inventory { Inventory }
 import ./request
 import ./rolling { Setup }
 
-const sample: [u8] = embed "../examples/box.txt"
-
-fn sheet_for(words: Str) -> Text {
-  draw(design(inventory.parse(sample.utf8_lossy()), request.parse(words)))
-}
+fn sheet_for(words: Str) -> Text { draw(design(boxes.example(), request.parse(words))) }
 
 test "each layer is drawn in the flower and on its own card, in its pen's color" {
   svg = sheet_for("8 red #00c 5 teal")
@@ -150,7 +146,7 @@ test "following each card draws its preview, and its layer of the flower" (
   opening: Opening,
 ) {
   svg = sheet_for("{first} {opening}% red blue {second} looped green")
-  check_by_following(svg, inventory.parse(sample.utf8_lossy()))
+  check_by_following(svg, boxes.example())
 }
 
 // In the sample box a tooth is one millimeter of diameter, which would hide a slip in the scale.
@@ -180,7 +176,7 @@ test "following the cards leaves a millimeter of paper around the inner layers" 
 ) {
   // Whether it's right to refuse a chain is tested in main.tests.
   svg = sheet_for("{first} {width}mm red blue inside {second} green") catch :cant_nest(_) { return }
-  owned = inventory.parse(sample.utf8_lossy())
+  owned = boxes.example()
   check_by_following(svg, owned)
   expect svg.count(", inside layer 3<") == 2
 

@@ -100,21 +100,27 @@ test "like layers are spread as evenly as whole teeth allow" (mix: Mix) {
   }
 }
 
+// The positions of each layer of the set that begins at `first`, with each layer of an earlier set.
+fn pairings(patterns: [Pattern], first: Size) -> List<(Int, Int)> {
+  var pairs = List<(Int, Int)>()
+  for i, own in patterns {
+    for j, other in patterns {
+      if own == patterns[first] and patterns[..first].has(other) { pairs.push((i, j)) }
+    }
+  }
+
+  pairs
+}
+
 test "no turn of a later set would keep its tips further from those before it" (mix: Mix) {
   patterns = patterns_of(lines_in(mix))
   teeth = teeth_in_turn(lines_in(mix))
   for first, current in patterns {
-    earlier = patterns[..first]
-    if earlier.has(current) { continue }
-
+    if patterns[..first].has(current) { continue }
     gaps = List.filled_by(current.spacing, turn => {
       var least = 1.0
-      for i, own in patterns {
-        for j, other in patterns {
-          if own == current and earlier.has(other) {
-            least = min(least, tip_gap(own, teeth[i] + turn, other, teeth[j]))
-          }
-        }
+      for (i, j) in pairings(patterns, first) {
+        least = min(least, tip_gap(current, teeth[i] + turn, patterns[j], teeth[j]))
       }
 
       least
@@ -128,18 +134,6 @@ test "no turn of a later set would keep its tips further from those before it" (
 fn tip_angles(pair: Pair, start: Int) -> Set<Int> {
   turn = 10_080
   Set.of(List.filled_by(pair.petals(), tip => (start + tip * pair.wheel) * turn / pair.ring % turn))
-}
-
-// The positions of each layer of the set that begins at `first`, with each layer of an earlier set.
-fn pairings(patterns: [Pattern], first: Size) -> List<(Int, Int)> {
-  var pairs = List<(Int, Int)>()
-  for i, own in patterns {
-    for j, other in patterns {
-      if own == patterns[first] and patterns[..first].has(other) { pairs.push((i, j)) }
-    }
-  }
-
-  pairs
 }
 
 test "no turn of a later set would put fewer tips in line with those before it" (mix: Mix) {
