@@ -7,7 +7,8 @@ import server/scenarios {
 import ./boxes { SampleBox }
 import ./plain { Wish }
 
-const box = """
+// For tests in which the gears hardly matter. It draws 5 and 12 petals, among others.
+pub const basic_box = """
   scale 96 teeth 96 mm  # one millimeter across for each tooth
   ring 96
   ring 105
@@ -15,14 +16,53 @@ const box = """
   wheel 63 holes 21
   """
 
-const old_sheet = "<svg></svg>"
+pub const one_ring_box = """
+  scale 96 teeth 96 mm
+  ring 96
+  wheel 52 holes 14 15.5
+  wheel 56 holes 20 12.5
+  """
 
-fn with_box(scene: fn()) {
-  scenarios.run(main, autostart: false, files: [("box", box)], scene)
+pub const two_ring_box = """
+  scale 96 teeth 96 mm
+  ring 96
+  ring 144
+  wheel 30 holes 12 6
+  wheel 40 holes 17 8
+  wheel 52 holes 23 14
+  wheel 56 holes 20 12.5
+  wheel 84 holes 21 16.5
+  """
+
+// Draws pointed tips on 6 and 8 petals, with both a small wheel and a large one.
+pub const stars_box = """
+  scale 96 teeth 96 mm
+  ring 96
+  ring 144
+  wheel 24 holes 9 6
+  wheel 36 holes 15
+  wheel 60 holes 27 12
+  wheel 80 holes 31 20
+  """
+
+pub const old_sheet = "<svg></svg>"
+
+// Runs the scene on a new machine, whose only file is named box and holds `listing`.
+pub fn with_box(listing: Str, scene: fn()) {
+  scenarios.run(main, autostart: false, files: [("box", listing)], scene)
 }
 
-fn refused(exit_code: u8, message: Str) -> CommandResult {
+pub fn refused(exit_code: u8, message: Str) -> CommandResult {
   CommandResult { exit_code, stderr: "flower: {message}\n" }
+}
+
+// Wherever the sheet was to go, the command gives this refusal, and no sheet is made or changed.
+pub fn check_refused_with_no_sheet(command: Str, refusal: CommandResult) {
+  write_file("old.svg", old_sheet)
+  for out in ["", "-o -", "-o new.svg", "-o old.svg"] {
+    expect run_command("{command} {out}") == refusal
+    expect read_file("new.svg") is none and read_file("old.svg") == old_sheet
+  }
 }
 
 test "a request prints its ranking and its steps" with scenarios {
@@ -38,7 +78,7 @@ test "a request prints its ranking and its steps" with scenarios {
       3. With the pen in hole 5, roll 7 laps to close the line.
 
     """
-  with_box(() => {
+  with_box(basic_box, () => {
     expect run_command("box 12 looped 25% red --top 1") == CommandResult { stdout: expected }
   })
 }
@@ -48,8 +88,7 @@ type Top = Int where 1 <= it <= 40
 
 fn check_against_plain(owned: Inventory, wishes: [Wish], top: Top, ring: Int? = none) {
   option = if ring is some(teeth) { "--ring {teeth}" } else { "" }
-  with_box(() => {
-    write_file("box", boxes.listing(owned))
+  with_box(boxes.listing(owned), () => {
     ran = run_command("box {plain.command_words(wishes)} --top {top} {option} -o a.svg")
     if plain.report(owned, wishes, ring, top, plain.starts_in(ran.stdout)) is some(lines) {
       expect ran.exit_code == 0 and plain.outline(ran.stdout) == lines
@@ -190,14 +229,14 @@ fn step_words(printed: Str) -> List<Text> {
 }
 
 test "--out saves the sheet, and the same report is printed" with scenarios {
-  with_box(() => {
+  with_box(basic_box, () => {
     expect run_command("box 12 red -o a.svg") == run_command("box 12 red")
     expect (read_file("a.svg") else "").contains(">Layer 1: red pen<")
   })
 }
 
 test "a sheet that was saved before may be saved over" with scenarios {
-  with_box(() => {
+  with_box(basic_box, () => {
     expect run_command("box 12 red -o a.svg").exit_code == 0
     expect run_command("box 5 blue -o a.svg").exit_code == 0
     expect read_file("a.svg") == run_command("box 5 blue -o -").stdout
@@ -205,24 +244,24 @@ test "a sheet that was saved before may be saved over" with scenarios {
 }
 
 test "--out - prints the sheet and nothing else" with scenarios {
-  with_box(() => {
+  with_box(basic_box, () => {
     expect run_command("box 12 red -o a.svg").exit_code == 0
     expect read_file("a.svg") == run_command("box 12 red -o -").stdout
   })
 }
 
 test "the list of gears is never overwritten" with scenarios {
-  with_box(() => {
+  with_box(basic_box, () => {
     out = each("box", "./box")
     expect run_command("box 12 -o {out}") == refused(2, "--out would overwrite your list of gears")
-    expect read_file("box") == box
+    expect read_file("box") == basic_box
   })
 }
 
 const other_list = "scale 96 teeth 72 mm\nring 96\nwheel 40 holes 12 10.5 9\n"
 
 test "another list of gears isn't overwritten either" with scenarios {
-  with_box(() => {
+  with_box(basic_box, () => {
     write_file("room2.txt", other_list)
     expect run_command("box 8 red -o room2.txt")
       == refused(2, "--out would overwrite room2.txt, which isn't a sheet")
@@ -244,7 +283,7 @@ const file_starts = [
 
 test "a file is replaced just if it's empty or begins with <svg" (rest: List<u8>) with scenarios {
   start = each(file_starts)
-  with_box(() => {
+  with_box(basic_box, () => {
     for contents in [concat([start]), concat([start, rest])] {
       write_file("a.svg", contents)
       ran = run_command("box 12 -o a.svg")
@@ -260,7 +299,7 @@ test "a file is replaced just if it's empty or begins with <svg" (rest: List<u8>
 }
 
 test "a file that can't be read to find out is left alone" with scenarios {
-  with_box(() => {
+  with_box(basic_box, () => {
     write_file("room2.txt", other_list)
     main_host().run_function(() => file_details.chmod("room2.txt", 0o200))
     expect run_command("box 12 -o room2.txt") == refused(3, "\"room2.txt\": access is denied")
@@ -270,21 +309,21 @@ test "a file that can't be read to find out is left alone" with scenarios {
 }
 
 test "a sheet that can't be saved exits with 3" with scenarios {
-  with_box(() => {
+  with_box(basic_box, () => {
     expect run_command("box 12 -o lost/a.svg")
       == refused(3, "\"lost/a.svg\": no such file or folder")
   })
 }
 
 test "whatever fails, the sheet is the old one or the new one" with scenarios {
-  with_box(() => {
+  with_box(basic_box, () => {
     write_file("a.svg", old_sheet)
     check_all_or_nothing("box 5 -o a.svg")
   })
 }
 
 test "a mistake in the request or the box is explained" with scenarios {
-  with_box(() => {
+  with_box(basic_box, () => {
     expect run_command("box 12 120%") == refused(2, "'120%' isn't from 0% to 100%")
     expect run_command("box -3") == refused(2, "'-3' is too few petals")
     expect run_command("box 99999999999999999999")
@@ -297,13 +336,6 @@ test "a mistake in the request or the box is explained" with scenarios {
   })
 }
 
-const one_ring_box = """
-  scale 96 teeth 96 mm
-  ring 96
-  wheel 52 holes 14 15.5
-  wheel 56 holes 20 12.5
-  """
-
 test "a comma between digits is refused, and no sheet is made or changed" with scenarios {
   (words, quoted) = each(
     ("12 looped 12,5%", "12,5%"),
@@ -312,14 +344,12 @@ test "a comma between digits is refused, and no sheet is made or changed" with s
     ("12 choice=2,24", "choice=2,24"),
     ("'12 red,#c03,30% looped'", "red,#c03,30%"),
   )
-  out = each("", "-o -", "-o new.svg", "-o old.svg")
   advice = "Use a whole number, or put a space after the comma"
-  with_box(() => {
-    write_file("box", one_ring_box)
-    write_file("old.svg", old_sheet)
-    expect run_command("box {words} {out}")
-      == refused(2, "'{quoted}' has a comma between digits. {advice}")
-    expect read_file("new.svg") is none and read_file("old.svg") == old_sheet
+  with_box(one_ring_box, () => {
+    check_refused_with_no_sheet(
+      "box {words}",
+      refused(2, "'{quoted}' has a comma between digits. {advice}"),
+    )
   })
 }
 
@@ -348,7 +378,7 @@ test "a comma may come before a space, and anywhere in a file's name" with scena
       3. With the pen in hole 1, roll 13 laps to close the line.
 
     """
-  with_box(() => {
+  with_box(basic_box, () => {
     write_file("room1,2.txt", one_ring_box)
     expect run_command("room1,2.txt 12, 24") == CommandResult { stdout: expected }
     expect run_command("room1,2.txt 12, 24 -o 3,4.svg") == CommandResult { stdout: expected }
@@ -387,8 +417,7 @@ test "a comma with a digit on only one side is read as a space" with scenarios {
       3. With the pen in hole 1, roll 13 laps to close the line.
 
     """
-  with_box(() => {
-    write_file("box", one_ring_box)
+  with_box(one_ring_box, () => {
     expect run_command("box 12,red,blue 25%,24") == CommandResult { stdout: expected }
   })
 }
@@ -437,24 +466,12 @@ test "a later request may retrace a line, and another choice avoids it" with sce
       3. With the pen in hole 1, roll 13 laps to close the line.
 
     """
-  with_box(() => {
-    write_file("box", one_ring_box)
+  with_box(one_ring_box, () => {
     expect run_command("box 24 red blue green gold 24 navy") == CommandResult { stdout: expected }
     other = run_command("box 24 red blue green gold 24 navy choice=2")
     expect other.stdout.contains("Layer 5: navy pen") and not other.stdout.contains("retraces")
   })
 }
-
-const two_ring_box = """
-  scale 96 teeth 96 mm
-  ring 96
-  ring 144
-  wheel 30 holes 12 6
-  wheel 40 holes 17 8
-  wheel 52 holes 23 14
-  wheel 56 holes 20 12.5
-  wheel 84 holes 21 16.5
-  """
 
 test "a width steers the ranking, and a layer that misses it says so" with scenarios {
   expected = """
@@ -488,8 +505,7 @@ test "a width steers the ranking, and a layer that misses it says so" with scena
       3. With the pen in hole 1, roll 13 laps to close the line.
 
     """
-  with_box(() => {
-    write_file("box", two_ring_box)
+  with_box(two_ring_box, () => {
     expect run_command("box 12 30% 70mm red 24 pointed 100MM blue")
       == CommandResult { stdout: expected }
   })
@@ -529,8 +545,7 @@ test "each nested layer names the first layer of the next request" with scenario
       3. With the pen in hole 1, roll 5 laps to close the line.
 
     """
-  with_box(() => {
-    write_file("box", two_ring_box)
+  with_box(two_ring_box, () => {
     expect run_command("box 12 looped crimson orange inside 24 pointed navy")
       == CommandResult { stdout: expected }
   })
@@ -570,8 +585,7 @@ test "a chain lists only the combinations that leave a way to finish it" with sc
       3. With the pen in hole 1, roll 5 laps to close the line.
 
     """
-  with_box(() => {
-    write_file("box", two_ring_box)
+  with_box(two_ring_box, () => {
     expect run_command("box 8 gold inside 16 red inside 24 navy")
       == CommandResult { stdout: expected }
   })
@@ -601,11 +615,8 @@ test "nesting goes by the exact measurements" with scenarios {
       3. With the pen in hole 3, roll 5 laps to close the line.
 
     """
-  with_box(() => {
-    write_file(
-      "box",
-      "scale 96 teeth 96 mm\nring 96\nwheel 84 holes 16.5\nwheel 30 holes 12 9.51 9.5 6",
-    )
+  box = "scale 96 teeth 96 mm\nring 96\nwheel 84 holes 16.5\nwheel 30 holes 12 9.51 9.5 6"
+  with_box(box, () => {
     expect run_command("box 8 gold inside 16 red") == CommandResult { stdout: expected }
   })
 }
@@ -649,44 +660,40 @@ test "a chain may have a substitute and a choice, and a later request may cross 
       3. With the pen in hole 2, roll 7 laps to close the line.
 
     """
-  with_box(() => {
-    write_file("box", two_ring_box)
+  with_box(two_ring_box, () => {
     expect run_command("box 13 Inside choice=2 red 24 blue 8 gold")
       == CommandResult { stdout: expected }
   })
 }
 
 test "a chain that can't be made is explained, and no sheet is made or changed" with scenarios {
-  out = each("", "-o -", "-o new.svg", "-o old.svg")
   lengths = "that takes a blank center of 80 mm, and the widest is 40 mm"
-  with_box(() => {
-    write_file("box", two_ring_box)
-    write_file("old.svg", old_sheet)
-    expect run_command("box 8 {each("", "choice=9")} inside 16 inside 12 {out}")
-      == refused(1, "16 petals can't go inside 12: {lengths}")
-    expect read_file("new.svg") is none and read_file("old.svg") == old_sheet
+  with_box(two_ring_box, () => {
+    check_refused_with_no_sheet(
+      "box 8 {each("", "choice=9")} inside 16 inside 12",
+      refused(1, "16 petals can't go inside 12: {lengths}"),
+    )
   })
 }
 
 test "a broken link has the counts that were asked for, and lengths rounded apart" with scenarios {
   lengths = "that takes a blank center of 48 mm, and the widest is 46 mm"
-  with_box(() => {
-    write_file("box", "scale 96 teeth 96 mm\nring 96\nwheel 84 holes 16.55\nwheel 30 holes 12 9.51")
+  box = "scale 96 teeth 96 mm\nring 96\nwheel 84 holes 16.55\nwheel 30 holes 12 9.51"
+  with_box(box, () => {
     expect run_command("box 8 inside 17") == refused(1, "8 petals can't go inside 17: {lengths}")
   })
 }
 
 test "a choice in a chain goes by the shorter list" with scenarios {
   asked = "16 petals, 70 mm wide, around the one before, inside the next"
-  with_box(() => {
-    write_file("box", two_ring_box)
+  with_box(two_ring_box, () => {
     expect run_command("box 8 inside 16 70mm choice=2 inside 24")
       == refused(1, "the box has only 1 choice for {asked}")
   })
 }
 
 test "the last request has nothing to go inside" with scenarios {
-  with_box(() => {
+  with_box(basic_box, () => {
     expect run_command("box 24 pointed 12 looped inside")
       == refused(2, "'inside' needs a petal count after it, as in 12 inside 24")
   })
@@ -718,8 +725,7 @@ test "--ring draws every layer on that ring" with scenarios {
       3. With the pen in hole 1, roll 5 laps to close the line.
 
     """
-  with_box(() => {
-    write_file("box", two_ring_box)
+  with_box(two_ring_box, () => {
     expect run_command("box 12 looped red 24 pointed 50% navy --ring 144")
       == CommandResult { stdout: expected }
   })
@@ -749,8 +755,7 @@ test "--ring may come first, and a layer still says where it misses" with scenar
       3. With the pen in hole 1, roll 13 laps to close the line.
 
     """
-  with_box(() => {
-    write_file("box", two_ring_box)
+  with_box(two_ring_box, () => {
     expect run_command("--ring 96 box 24 pointed 50% 130mm red gold")
       == CommandResult { stdout: expected }
   })
@@ -771,8 +776,7 @@ test "with --ring, a substitute's choice goes by the shorter list" with scenario
       3. With the pen in hole 2, roll 7 laps to close the line.
 
     """
-  with_box(() => {
-    write_file("box", two_ring_box)
+  with_box(two_ring_box, () => {
     expect run_command("box 13 choice=2 red --ring 144") == CommandResult { stdout: expected }
   })
 }
@@ -800,8 +804,7 @@ test "with --ring, a chain is made from that ring's combinations" with scenarios
       3. With the pen in hole 2, roll 5 laps to close the line.
 
     """
-  with_box(() => {
-    write_file("box", "{two_ring_box}\nwheel 27 holes 6")
+  with_box("{two_ring_box}\nwheel 27 holes 6", () => {
     expect run_command("box 8 gold inside 16 red --ring 96") == CommandResult { stdout: expected }
   })
 }
@@ -833,18 +836,13 @@ test "what --ring can't do is explained, and no sheet is made or changed" with s
     ("8 inside 24 inside 18 --ring 96", no_link),
     ("8 choice=9 18 --ring 96", "the box has only 2 choices for 8 petals, on ring 96"),
   )
-  out = each("", "-o -", "-o new.svg", "-o old.svg")
-  with_box(() => {
-    write_file("box", two_ring_box)
-    write_file("old.svg", old_sheet)
-    expect run_command("box {words} {out}") == refused(1, message)
-    expect read_file("new.svg") is none and read_file("old.svg") == old_sheet
+  with_box(two_ring_box, () => {
+    check_refused_with_no_sheet("box {words}", refused(1, message))
   })
 }
 
 test "--ring may name a ring that no wheel fits" with scenarios {
-  with_box(() => {
-    write_file("box", "{box}\nring 20")
+  with_box("{basic_box}\nring 20", () => {
     expect run_command("box 12 --ring 20")
       == refused(1, "ring 20 can't draw 12 petals, but ring 96 can")
     write_file("bare", "scale 96 teeth 96 mm\nring 96")
@@ -856,23 +854,13 @@ test "--ring may name a ring that no wheel fits" with scenarios {
 
 test "--ring takes only a whole number from 1 to 10000" with scenarios {
   value = each("0", "10001", "-96", "96.0", "9,6", "96mm", "big", "99999999999999999999", "''", "")
-  with_box(() => {
+  with_box(basic_box, () => {
     write_file("old.svg", old_sheet)
     ran = run_command("box 12 -o old.svg --ring {value}")
     expect ran.exit_code == 2 and ran.stdout == "" and ran.stderr.contains("--ring")
     expect read_file("old.svg") == old_sheet
   })
 }
-
-const small_box = """
-  scale 96 teeth 96 mm
-  ring 96
-  ring 144
-  wheel 24 holes 9 6
-  wheel 36 holes 15
-  wheel 60 holes 27 12
-  wheel 80 holes 31 20
-  """
 
 test "pointed tips are drawn with a small wheel, which makes no loops" with scenarios {
   expected = """
@@ -890,8 +878,7 @@ test "pointed tips are drawn with a small wheel, which makes no loops" with scen
       3. With the pen in hole 1, roll 1 lap to close the line.
 
     """
-  with_box(() => {
-    write_file("box", small_box)
+  with_box(stars_box, () => {
     expect run_command("box 6 pointed red") == CommandResult { stdout: expected }
   })
 }
@@ -924,8 +911,7 @@ test "keeping the ring matters more than a small wheel" with scenarios {
       3. With the pen in hole 1, roll 5 laps to close the line.
 
     """
-  with_box(() => {
-    write_file("box", small_box)
+  with_box(stars_box, () => {
     expect run_command("box 8 pointed 20% 90mm red 6 pointed blue")
       == CommandResult { stdout: expected }
   })
@@ -970,8 +956,7 @@ test "two requests with like layers take turns across a petal" with scenarios {
       3. With the pen in hole 2, roll 5 laps to close the line.
 
     """
-  with_box(() => {
-    write_file("box", small_box)
+  with_box(stars_box, () => {
     expect run_command("box 8 pointed red blue 8 looped green orange")
       == CommandResult { stdout: expected }
   })
@@ -1028,8 +1013,7 @@ test "like layers take their teeth by each pen's place in its own request" with 
       3. With the pen in hole 2, roll 5 laps to close the line.
 
     """
-  with_box(() => {
-    write_file("box", small_box)
+  with_box(stars_box, () => {
     expect run_command("box 8 CHOICE=2 red blue 8 looped green orange gold navy")
       == CommandResult { stdout: expected }
   })
@@ -1044,14 +1028,14 @@ test "an option that's given twice is refused, and no sheet is made" with scenar
     ("-o - --out a.svg", "--out"),
     ("--out=a.svg -ob.svg", "--out"),
   )
-  with_box(() => {
+  with_box(basic_box, () => {
     expect run_command("box 12 {options}") == refused(2, "{name} was given twice (see --help)")
     expect read_file("a.svg") is none and read_file("b.svg") is none
   })
 }
 
 test "a request that the box can't meet exits with 1" with scenarios {
-  with_box(() => {
+  with_box(basic_box, () => {
     expect run_command("box 12 choice=3") == refused(1, "the box has only 2 choices for 12 petals")
     write_file("bare", "scale 96 teeth 96 mm\nring 96")
     expect run_command("bare {each("12", "12 inside 24")}")
@@ -1060,7 +1044,7 @@ test "a request that the box can't meet exits with 1" with scenarios {
 }
 
 test "the help explains the box and the requests" with scenarios {
-  with_box(() => {
+  with_box(basic_box, () => {
     help = run_command("--help").stdout
     expect help.contains("wheel 40 holes") and help.contains("choice=2")
     expect help.contains("70mm") and help.contains("\ninside  ")
@@ -1069,7 +1053,7 @@ test "the help explains the box and the requests" with scenarios {
 }
 
 test "every line that's suggested for a box can be copied into one" with scenarios {
-  with_box(() => {
+  with_box(basic_box, () => {
     var suggested = List<Text>()
     for mistake in ["rack 150", "ring 96"] {
       write_file("box", mistake)
@@ -1090,7 +1074,7 @@ test "every line that's suggested for a box can be copied into one" with scenari
 }
 
 test "a reader that goes away ends the tool with 141" with scenarios {
-  with_box(() => {
+  with_box(basic_box, () => {
     process = start_command("box 12")
     process.close_output()
     expect process.wait_for_exit(1m) == 141
