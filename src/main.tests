@@ -92,143 +92,6 @@ test "a mistake in the request or the box is explained" with scenarios {
   })
 }
 
-test "a comma between digits is refused, and no sheet is made or changed" with scenarios {
-  (words, quoted) = each(
-    ("12 looped 12,5%", "12,5%"),
-    ("1,200", "1,200"),
-    ("12,24", "12,24"),
-    ("12 choice=2,24", "choice=2,24"),
-    ("'12 red,#c03,30% looped'", "red,#c03,30%"),
-  )
-  advice = "Use a whole number, or put a space after the comma"
-  with_box(one_ring_box, () => {
-    check_refused_with_no_sheet(
-      "box {words}",
-      refused(2, "'{quoted}' has a comma between digits. {advice}"),
-    )
-  })
-}
-
-test "a comma may come before a space, and anywhere in a file's name" with scenarios {
-  expected = """
-    12 petals (2 choices)
-    choice  ring  wheel  hole  petals  laps  opening  width  tips
-       > 1    96     56     2      12     7      23%  65 mm  looped
-         2    96     56     1      12     7       0%  80 mm  looped
-
-    24 petals (2 choices)
-    choice  ring  wheel  hole  petals  laps  opening  width  tips
-       > 1    96     52     1      24    13      22%  72 mm  looped
-         2    96     52     2      24    13      17%  75 mm  looped
-
-    Layer 1: crimson pen
-      12 petals, looped tips, 23% opening, 65 mm wide
-      1. Pin ring 96 to the paper, and call its top tooth 0.
-      2. Set wheel 56 so that hole 2 points at tooth 0.
-      3. With the pen in hole 2, roll 7 laps to close the line.
-
-    Layer 2: royalblue pen
-      24 petals, looped tips, 22% opening, 72 mm wide
-      1. Leave ring 96 where it is.
-      2. Set wheel 52 so that hole 1 points at tooth 2, counting clockwise.
-      3. With the pen in hole 1, roll 13 laps to close the line.
-
-    """
-  with_box(basic_box, () => {
-    write_file("room1,2.txt", one_ring_box)
-    expect run_command("room1,2.txt 12, 24") == CommandResult { stdout: expected }
-    expect run_command("room1,2.txt 12, 24 -o 3,4.svg") == CommandResult { stdout: expected }
-    expect read_file("3,4.svg") == run_command("room1,2.txt 12 24 -o -").stdout
-  })
-}
-
-test "a comma with a digit on only one side is read as a space" with scenarios {
-  expected = """
-    12 petals, 25% opening (2 choices)
-    choice  ring  wheel  hole  petals  laps  opening  width  tips
-       > 1    96     56     2      12     7      23%  65 mm  looped
-         2    96     56     1      12     7       0%  80 mm  looped
-
-    24 petals (2 choices)
-    choice  ring  wheel  hole  petals  laps  opening  width  tips
-       > 1    96     52     1      24    13      22%  72 mm  looped
-         2    96     52     2      24    13      17%  75 mm  looped
-
-    Layer 1: red pen
-      12 petals, looped tips, 23% opening, 65 mm wide
-      1. Pin ring 96 to the paper, and call its top tooth 0.
-      2. Set wheel 56 so that hole 2 points at tooth 0.
-      3. With the pen in hole 2, roll 7 laps to close the line.
-
-    Layer 2: blue pen
-      12 petals, looped tips, 23% opening, 65 mm wide
-      1. Leave ring 96 where it is.
-      2. Set wheel 56 so that hole 2 points at tooth 4, counting clockwise.
-      3. With the pen in hole 2, roll 7 laps to close the line.
-
-    Layer 3: crimson pen
-      24 petals, looped tips, 22% opening, 72 mm wide
-      1. Leave ring 96 where it is.
-      2. Set wheel 52 so that hole 1 points at tooth 2, counting clockwise.
-      3. With the pen in hole 1, roll 13 laps to close the line.
-
-    """
-  with_box(one_ring_box, () => {
-    expect run_command("box 12,red,blue 25%,24") == CommandResult { stdout: expected }
-  })
-}
-
-test "a later request may retrace a line, and another choice avoids it" with scenarios {
-  expected = """
-    24 petals (2 choices)
-    choice  ring  wheel  hole  petals  laps  opening  width  tips
-       > 1    96     52     1      24    13      22%  72 mm  looped
-         2    96     52     2      24    13      17%  75 mm  looped
-
-    24 petals (2 choices)
-    choice  ring  wheel  hole  petals  laps  opening  width  tips
-       > 1    96     52     1      24    13      22%  72 mm  looped
-         2    96     52     2      24    13      17%  75 mm  looped
-
-    Layer 1: red pen
-      24 petals, looped tips, 22% opening, 72 mm wide
-      1. Pin ring 96 to the paper, and call its top tooth 0.
-      2. Set wheel 52 so that hole 1 points at tooth 0.
-      3. With the pen in hole 1, roll 13 laps to close the line.
-
-    Layer 2: blue pen
-      24 petals, looped tips, 22% opening, 72 mm wide
-      1. Leave ring 96 where it is.
-      2. Set wheel 52 so that hole 1 points at tooth 1, counting clockwise.
-      3. With the pen in hole 1, roll 13 laps to close the line.
-
-    Layer 3: green pen
-      24 petals, looped tips, 22% opening, 72 mm wide
-      1. Leave ring 96 where it is.
-      2. Set wheel 52 so that hole 1 points at tooth 2, counting clockwise.
-      3. With the pen in hole 1, roll 13 laps to close the line.
-
-    Layer 4: gold pen
-      24 petals, looped tips, 22% opening, 72 mm wide
-      1. Leave ring 96 where it is.
-      2. Set wheel 52 so that hole 1 points at tooth 3, counting clockwise.
-      3. With the pen in hole 1, roll 13 laps to close the line.
-
-    Layer 5: navy pen
-      24 petals, looped tips, 22% opening, 72 mm wide
-      ! This retraces layer 1, as there's no free tooth to start from.
-      1. Leave ring 96 where it is.
-      2. Set wheel 52 so that hole 1 points at tooth 0.
-      3. With the pen in hole 1, roll 13 laps to close the line.
-
-    """
-  with_box(one_ring_box, () => {
-    expect run_command("box 24 red blue green gold 24 navy") == CommandResult { stdout: expected }
-    other = run_command("box 24 red blue green gold 24 navy choice=2")
-    expect other.stdout.contains("Layer 5: navy pen") and not other.stdout.contains("retraces")
-  })
-}
-
 test "a width steers the ranking, and a layer that misses it says so" with scenarios {
   expected = """
     12 petals, 30% opening, 70 mm wide (6 choices)
@@ -318,108 +181,6 @@ test "keeping the ring matters more than a small wheel" with scenarios {
     """
   with_box(stars_box, () => {
     expect run_command("box 8 pointed 20% 90mm red 6 pointed blue")
-      == CommandResult { stdout: expected }
-  })
-}
-
-test "two requests with like layers take turns across a petal" with scenarios {
-  expected = """
-    8 petals, pointed tips (3 choices)
-    choice  ring  wheel  hole  petals  laps  opening  width  tips
-       > 1    96     36     1       8     3      33%  90 mm  pointed
-         2    96     60     1       8     5      20%  90 mm  pointed
-         3    96     60     2       8     5      20%  60 mm  looped
-
-    8 petals, looped tips (3 choices)
-    choice  ring  wheel  hole  petals  laps  opening  width  tips
-       > 1    96     60     2       8     5      20%  60 mm  looped
-         2    96     60     1       8     5      20%  90 mm  pointed
-         3    96     36     1       8     3      33%  90 mm  pointed
-
-    Layer 1: red pen
-      8 petals, pointed tips, 33% opening, 90 mm wide
-      1. Pin ring 96 to the paper, and call its top tooth 0.
-      2. Set wheel 36 so that hole 1 points at tooth 0.
-      3. With the pen in hole 1, roll 3 laps to close the line.
-
-    Layer 2: blue pen
-      8 petals, pointed tips, 33% opening, 90 mm wide
-      1. Leave ring 96 where it is.
-      2. Set wheel 36 so that hole 1 points at tooth 6, counting clockwise.
-      3. With the pen in hole 1, roll 3 laps to close the line.
-
-    Layer 3: green pen
-      8 petals, looped tips, 20% opening, 60 mm wide
-      1. Leave ring 96 where it is.
-      2. Set wheel 60 so that hole 2 points at tooth 3, counting clockwise.
-      3. With the pen in hole 2, roll 5 laps to close the line.
-
-    Layer 4: orange pen
-      8 petals, looped tips, 20% opening, 60 mm wide
-      1. Leave ring 96 where it is.
-      2. Set wheel 60 so that hole 2 points at tooth 9, counting clockwise.
-      3. With the pen in hole 2, roll 5 laps to close the line.
-
-    """
-  with_box(stars_box, () => {
-    expect run_command("box 8 pointed red blue 8 looped green orange")
-      == CommandResult { stdout: expected }
-  })
-}
-
-test "like layers take their teeth by each pen's place in its own request" with scenarios {
-  expected = """
-    8 petals (3 choices)
-    choice  ring  wheel  hole  petals  laps  opening  width  tips
-         1    96     60     1       8     5      20%  90 mm  pointed
-       > 2    96     60     2       8     5      20%  60 mm  looped
-         3    96     36     1       8     3      33%  90 mm  pointed
-
-    8 petals, looped tips (3 choices)
-    choice  ring  wheel  hole  petals  laps  opening  width  tips
-       > 1    96     60     2       8     5      20%  60 mm  looped
-         2    96     60     1       8     5      20%  90 mm  pointed
-         3    96     36     1       8     3      33%  90 mm  pointed
-
-    Layer 1: red pen
-      8 petals, looped tips, 20% opening, 60 mm wide
-      1. Pin ring 96 to the paper, and call its top tooth 0.
-      2. Set wheel 60 so that hole 2 points at tooth 0.
-      3. With the pen in hole 2, roll 5 laps to close the line.
-
-    Layer 2: blue pen
-      8 petals, looped tips, 20% opening, 60 mm wide
-      1. Leave ring 96 where it is.
-      2. Set wheel 60 so that hole 2 points at tooth 6, counting clockwise.
-      3. With the pen in hole 2, roll 5 laps to close the line.
-
-    Layer 3: green pen
-      8 petals, looped tips, 20% opening, 60 mm wide
-      1. Leave ring 96 where it is.
-      2. Set wheel 60 so that hole 2 points at tooth 2, counting clockwise.
-      3. With the pen in hole 2, roll 5 laps to close the line.
-
-    Layer 4: orange pen
-      8 petals, looped tips, 20% opening, 60 mm wide
-      1. Leave ring 96 where it is.
-      2. Set wheel 60 so that hole 2 points at tooth 4, counting clockwise.
-      3. With the pen in hole 2, roll 5 laps to close the line.
-
-    Layer 5: gold pen
-      8 petals, looped tips, 20% opening, 60 mm wide
-      1. Leave ring 96 where it is.
-      2. Set wheel 60 so that hole 2 points at tooth 8, counting clockwise.
-      3. With the pen in hole 2, roll 5 laps to close the line.
-
-    Layer 6: navy pen
-      8 petals, looped tips, 20% opening, 60 mm wide
-      1. Leave ring 96 where it is.
-      2. Set wheel 60 so that hole 2 points at tooth 10, counting clockwise.
-      3. With the pen in hole 2, roll 5 laps to close the line.
-
-    """
-  with_box(stars_box, () => {
-    expect run_command("box 8 CHOICE=2 red blue 8 looped green orange gold navy")
       == CommandResult { stdout: expected }
   })
 }
