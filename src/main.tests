@@ -29,6 +29,16 @@ pub const two_ring_box = """
   wheel 84 holes 21 16.5
   """
 
+// Ring 96 draws 12, 16 and 32 petals, and ring 144 draws 16, 18 and 24.
+pub const three_wheel_box = """
+  scale 96 teeth 96 mm
+  ring 96
+  ring 144
+  wheel 30 holes 12 6
+  wheel 40 holes 17 8
+  wheel 45 holes 19 10
+  """
+
 // Draws pointed tips on 6 and 8 petals, with both a small wheel and a large one.
 pub const stars_box = """
   scale 96 teeth 96 mm

@@ -60,3 +60,10 @@ test "every line that's suggested for a box can be copied into one" with scenari
     expect ran.stderr == "" and ran.exit_code == 0
   })
 }
+
+test "a hole on its wheel's rim is refused, even if the scale comes later" with scenarios {
+  with_box("ring 96\nwheel 40 holes 12 15\nscale 96 teeth 72 mm\n", () => {
+    expect run_command("box 12")
+      == refused(2, "box, line 2: hole 2 isn't inside wheel 40, whose radius is 15.00 mm")
+  })
+}

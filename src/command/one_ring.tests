@@ -1,7 +1,8 @@
 // What --ring draws, and what it refuses.
 import server/scenarios { CommandResult, read_file, run_command, write_file }
 import ../main {
-  basic_box, check_refused_with_no_sheet, old_sheet, refused, two_ring_box, with_box,
+  basic_box, check_refused_with_no_sheet, old_sheet, refused, three_wheel_box, two_ring_box,
+  with_box,
 }
 
 test "--ring draws every layer on that ring" with scenarios {
@@ -164,5 +165,14 @@ test "--ring takes only a whole number from 1 to 10000" with scenarios {
     ran = run_command("box 12 -o old.svg --ring {value}")
     expect ran.exit_code == 2 and ran.stdout == "" and ran.stderr.contains("--ring")
     expect read_file("old.svg") == old_sheet
+  })
+}
+
+test "--ring names another ring that draws the petals, or their substitute" with scenarios {
+  other = "but ring 144 can"
+  no_19 = "nothing in your box draws 19 petals. The nearest is 18, which ring 96 can't draw"
+  with_box(three_wheel_box, () => {
+    expect run_command("box 12 18 --ring 96") == refused(1, "ring 96 can't draw 18 petals, {other}")
+    expect run_command("box 19 --ring 96") == refused(1, "{no_19}, {other}")
   })
 }

@@ -1,6 +1,6 @@
 // Which tooth each layer starts on.
 import server/scenarios { CommandResult, run_command }
-import ../main { one_ring_box, stars_box, with_box }
+import ../main { one_ring_box, stars_box, three_wheel_box, with_box }
 
 test "two requests with like layers take turns across a petal" with scenarios {
   expected = """
@@ -152,5 +152,51 @@ test "a later request may retrace a line, and another choice avoids it" with sce
     expect run_command("box 24 red blue green gold 24 navy") == CommandResult { stdout: expected }
     other = run_command("box 24 red blue green gold 24 navy choice=2")
     expect other.stdout.contains("Layer 5: navy pen") and not other.stdout.contains("retraces")
+  })
+}
+
+test "an extra layer takes a tooth that gives it a line of its own" with scenarios {
+  expected = """
+    32 petals (2 choices)
+    choice  ring  wheel  hole  petals  laps  opening  width  tips
+       > 1    96     45     1      32    15      15%  89 mm  pointed
+
+    32 petals (2 choices)
+    choice  ring  wheel  hole  petals  laps  opening  width  tips
+         1    96     45     1      32    15      15%  89 mm  pointed
+       > 2    96     45     2      32    15      44%  71 mm  rounded
+
+    32 petals (2 choices)
+    choice  ring  wheel  hole  petals  laps  opening  width  tips
+       > 1    96     45     1      32    15      15%  89 mm  pointed
+
+    Layer 1: red pen
+      32 petals, pointed tips, 15% opening, 89 mm wide
+      1. Pin ring 96 to the paper, and call its top tooth 0.
+      2. Set wheel 45 so that hole 1 points at tooth 0.
+      3. With the pen in hole 1, roll 15 laps to close the line.
+
+    Layer 2: blue pen
+      32 petals, rounded tips, 44% opening, 71 mm wide
+      1. Leave ring 96 where it is.
+      2. Set wheel 45 so that hole 2 points at tooth 1, counting clockwise.
+      3. With the pen in hole 2, roll 15 laps to close the line.
+
+    Layer 3: gold pen
+      32 petals, rounded tips, 44% opening, 71 mm wide
+      1. Leave ring 96 where it is.
+      2. Set wheel 45 so that hole 2 points at tooth 2, counting clockwise.
+      3. With the pen in hole 2, roll 15 laps to close the line.
+
+    Layer 4: green pen
+      32 petals, pointed tips, 15% opening, 89 mm wide
+      1. Leave ring 96 where it is.
+      2. Set wheel 45 so that hole 1 points at tooth 1, counting clockwise.
+      3. With the pen in hole 1, roll 15 laps to close the line.
+
+    """
+  with_box(three_wheel_box, () => {
+    expect run_command("box 32 red 32 choice=2 blue gold 32 green --top 1")
+      == CommandResult { stdout: expected }
   })
 }
