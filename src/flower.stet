@@ -12,16 +12,13 @@ import ./stagger
 // A request, the combinations that were ranked for it, and the position of the one that's drawn.
 pub data Pick { request: Request, ranked: List<Rosette>, chosen: Size } where chosen < ranked.size
 
-// `place` is its pen's place among the request's pens, counting from 0.
-// `start` is the ring tooth at which the first tip is drawn, counted clockwise from the top.
-// If the layer is inside the next request, `outer` is the position of that request's first layer.
 pub data Layer {
   request: Frozen<Request>,
   rosette: Rosette,
   pen: Pen,
-  place: Size,
-  start: Int,
-  outer: Int?,
+  pen_index: Size,     // among the request's pens
+  start: Int,          // the ring's tooth at the first tip, counted clockwise from the top
+  inside_layer: Int?,  // the index of the next request's first layer, if this one is inside it
 }
 
 pub data Flower { picks: List<Pick>, layers: List<Layer> }
@@ -41,16 +38,16 @@ fn Layer.line(self) -> stagger.Line {
 
 // How far across a petal the layer would start, if its request had the petal to itself. Equal
 // fractions round to the same float, so they tie.
-fn Layer.fraction(self) -> F64 { F64(@place) / F64(@request.pens.size) }
+fn Layer.fraction(self) -> F64 { F64(@pen_index) / F64(@request.pens.size) }
 
 pub fn is_substitute(rosette: Rosette, request: Request) -> Bool {
   rosette.pair.petals() != request.petals
 }
 
 // The pick has its choices in order, and draws the one that was asked for, or else the first.
-pub spec fn is_pick_for(picked: Pick, request: Request, pinned_ring: Teeth?) -> Bool {
+pub spec fn is_pick_for(picked: Pick, request: Request, ring_on_paper: Teeth?) -> Bool {
   picked.request == request
-    and is_in_order(picked.ranked, request, pinned_ring)
+    and is_in_order(picked.ranked, request, ring_on_paper)
     and picked.chosen + 1 == (request.choice else 1)
 }
 
@@ -217,9 +214,16 @@ fn Pick.unstaggered_layers(self, layers_before: Size) -> List<Layer> {
   claim result.map(layer => layer.pen) == @request.pens
 
   request = Frozen.of(@request)
-  outer = if @request.is_inside { some(layers_before + @request.pens.size) } else { none }
-  List.filled_by(@request.pens.size, place => {
-    Layer { request, rosette: @rosette(), pen: @request.pens[place], place, start: 0, outer }
+  inside_layer = if @request.is_inside { some(layers_before + @request.pens.size) } else { none }
+  List.filled_by(@request.pens.size, pen_index => {
+    Layer {
+      request,
+      rosette: @rosette(),
+      pen: @request.pens[pen_index],
+      pen_index,
+      start: 0,
+      inside_layer,
+    }
   })
 }
 

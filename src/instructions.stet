@@ -73,7 +73,7 @@ pub fn card(flower: Flower, index: Size) -> Card {
   layer = flower.layers[index]
   rosette = layer.rosette
   laps = rosette.pair.laps().with_noun("lap", "laps")
-  inside = if layer.outer is some(outer) { ", inside layer {outer + 1}" } else { "" }
+  inside = if layer.inside_layer is some(at) { ", inside layer {at + 1}" } else { "" }
   Card {
     title: "Layer {index + 1}: {layer.pen.name} pen",
     summary: "{rosette.pair.petals()} petals, {rosette.tips().name} tips, "

@@ -106,7 +106,8 @@ fn wrong_ring_message(asked: Request, ring: Teeth, elsewhere: Rosette) -> Text {
 
 fn broken_link_message(link: BrokenLink) -> Text {
   on_ring = if link.ring is some(ring) { " on ring {ring}" } else { "" }
-  "{link.inner.with_noun("petal", "petals")} can't go inside {link.outer}{on_ring}: that takes a "
+  inner = link.inner_petals.with_noun("petal", "petals")
+  "{inner} can't go inside {link.outer_petals}{on_ring}: that takes a "
     + "blank center of {link.needed_center} mm, and the widest is {link.widest_center} mm"
 }
 

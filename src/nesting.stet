@@ -6,8 +6,8 @@ import ./ranking { can_draw, eligible, is_eligible }
 import ./request { Positive, Request }
 import ./rosette { Rosette }
 
-// How many millimeters narrower a layer has to be than the blank center that it goes in.
-const clearance = 2
+// How much narrower a layer has to be than the blank center that it goes in.
+const spare_width_mm = 2
 
 // The room that a request's neighbors leave it. It has to go around `inner`, and inside a blank
 // center whose exact width is `outer_center`.
@@ -16,8 +16,8 @@ pub data Space { inner: Rosette? = none, outer_center: Int? = none }
 // Two requests that can't be nested, by the counts that were asked for. The blank centers are in
 // millimeters, and go by `ring` if one was asked for.
 pub data BrokenLink {
-  inner: Positive,
-  outer: Positive,
+  inner_petals: Positive,
+  outer_petals: Positive,
   ring: Teeth? = none,
   needed_center: Int,
   widest_center: Int,
@@ -97,7 +97,7 @@ pub spec fn is_outer_center(
 }
 
 fn center_needed_for(inner: Rosette) -> Int {
-  inner.exact_width() + clearance * inner.scale.parts_per_mm()
+  inner.exact_width() + spare_width_mm * inner.scale.parts_per_mm()
 }
 
 pub fn Space.holds(self, rosette: Rosette) -> Bool {
@@ -120,19 +120,19 @@ pub fn outer_centers(owned: Inventory, requests: [Request]) -> List<Int?> {
   claim every i in 0..requests.size { is_outer_center(result[i], owned, requests, i) }
 
   var centers = List<Int?>.filled(requests.size, none)
-  for outer in reverse 1..requests.size {
+  for index in reverse 1..requests.size {
     invariant centers.size == requests.size
     invariant every i in 0..requests.size {
-      if i < outer - 1 {
+      if i < index - 1 {
         centers[i] is none
       } else {
         is_outer_center(centers[i], owned, requests, i)
       }
     }
 
-    if not requests[outer - 1].is_inside { continue }
-    usable = candidates(owned, requests[outer], Space { outer_center: centers[outer] })
-    centers[outer - 1] = usable.map(rosette => rosette.exact_center()).max() else 0
+    if not requests[index - 1].is_inside { continue }
+    usable = candidates(owned, requests[index], Space { outer_center: centers[index] })
+    centers[index - 1] = usable.map(rosette => rosette.exact_center()).max() else 0
   }
 
   centers
@@ -187,8 +187,8 @@ pub fn first_broken_link(owned: Inventory, requests: [Request]) -> BrokenLink? {
     space = Space { inner: narrowest }
     if not space.holds(roomiest) {
       return BrokenLink {
-        inner: inner.petals,
-        outer: outer.petals,
+        inner_petals: inner.petals,
+        outer_petals: outer.petals,
         ring: outer.ring,
         needed_center: center_needed_for(narrowest).ceil_div(owned.scale.parts_per_mm()),
         widest_center: roomiest.exact_center() / owned.scale.parts_per_mm(),

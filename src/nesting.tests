@@ -33,7 +33,7 @@ test "the first link that can't be made is found" {
   owned = inventory.parse(box)
   expect first_broken_link(owned, chain([8, 16, 24]) + chain([8, 16])) is none
   expect first_broken_link(owned, chain([12, 24]) + chain([8, 16, 12, 8]))
-    == BrokenLink { inner: 16, outer: 12, needed_center: 80, widest_center: 40 }
+    == BrokenLink { inner_petals: 16, outer_petals: 12, needed_center: 80, widest_center: 40 }
 }
 
 test "a broken link counts only the inner combinations that go around the chain before them" {
@@ -47,5 +47,5 @@ test "exactly 2 mm to spare is enough, and a hair less isn't" {
   gears = "scale 96 teeth 96 mm\nring 96\nwheel 84 holes 16.5\nwheel 30 holes"
   expect first_broken_link(inventory.parse("{gears} 9.5"), chain([8, 16])) is none
   expect first_broken_link(inventory.parse("{gears} 9.51"), chain([8, 16]))
-    == BrokenLink { inner: 8, outer: 16, needed_center: 47, widest_center: 46 }
+    == BrokenLink { inner_petals: 8, outer_petals: 16, needed_center: 47, widest_center: 46 }
 }

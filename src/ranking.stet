@@ -39,7 +39,7 @@ pub spec fn can_draw(owned: Inventory, request: Request) -> Bool {
 
 // The order that README.md gives, with what matters most first. It's written apart from `misfit`,
 // so that a slip there can't change the rule too.
-pub spec fn fits_better(a: Rosette, b: Rosette, request: Request, pinned_ring: Teeth?) -> Bool {
+pub spec fn fits_better(a: Rosette, b: Rosette, request: Request, ring_on_paper: Teeth?) -> Bool {
   opaque
 
   a_petals = (a.pair.petals() - request.petals).abs()
@@ -68,7 +68,7 @@ pub spec fn fits_better(a: Rosette, b: Rosette, request: Request, pinned_ring: T
 
   if a_off != b_off { return a_off < b_off }
 
-  if pinned_ring is some(ring) and (a.pair.ring == ring) != (b.pair.ring == ring) {
+  if ring_on_paper is some(ring) and (a.pair.ring == ring) != (b.pair.ring == ring) {
     return a.pair.ring == ring
   }
 
@@ -90,7 +90,7 @@ pub spec fn is_ranking(
   ranked: [Rosette],
   owned: Inventory,
   request: Request,
-  pinned_ring: Teeth?,
+  ring_on_paper: Teeth?,
 ) -> Bool {
   is_owned = every listed in ranked { is_in_box(owned, listed) and is_on_ring(listed, request) }
   is_complete = every other: Rosette {
@@ -103,12 +103,14 @@ pub spec fn is_ranking(
     }
   }
 
-  is_owned and is_complete and is_in_order(ranked, request, pinned_ring)
+  is_owned and is_complete and is_in_order(ranked, request, ring_on_paper)
 }
 
-pub spec fn is_in_order(ranked: [Rosette], request: Request, pinned_ring: Teeth?) -> Bool {
+pub spec fn is_in_order(ranked: [Rosette], request: Request, ring_on_paper: Teeth?) -> Bool {
   every i in 0..ranked.size {
-    every j in i + 1..ranked.size { not fits_better(ranked[j], ranked[i], request, pinned_ring) }
+    every j in i + 1..ranked.size {
+      not fits_better(ranked[j], ranked[i], request, ring_on_paper)
+    }
   }
 }
 
@@ -166,14 +168,14 @@ data Misfit {
 
 Misfit is Ordered
 
-fn misfit(rosette: Rosette, request: Request, pinned_ring: Teeth?) -> Misfit {
+fn misfit(rosette: Rosette, request: Request, ring_on_paper: Teeth?) -> Misfit {
   points_off = request.opening.map(wanted => (rosette.opening() - wanted).abs()) else 0
   millimeters_off = request.width.map(wanted => (rosette.width() - wanted).abs()) else 0
   Misfit {
     tips: if request.tips is some(tips) { (Int(rosette.tips()) - Int(tips)).abs() } else { 0 },
     pens_without_a_tooth: max(request.layer_count() - rosette.pair.teeth_per_petal(), 0),
     opening_and_width: points_off + millimeters_off,
-    needs_ring_swap: pinned_ring is some(ring) and ring != rosette.pair.ring,
+    needs_ring_swap: ring_on_paper is some(ring) and ring != rosette.pair.ring,
     loops_at_points: request.tips == :pointed and rosette.has_loops(),
     from_usual_opening: (rosette.opening() - usual_opening).abs(),
     laps: rosette.pair.laps(),
@@ -181,33 +183,35 @@ fn misfit(rosette: Rosette, request: Request, pinned_ring: Teeth?) -> Misfit {
 }
 
 // Of two combinations that come as near to the petals, the better fit has the lesser misfit.
-proof fn misfit_follows_the_order(a: Rosette, b: Rosette, request: Request, pinned_ring: Teeth?) {
+proof fn misfit_follows_the_order(a: Rosette, b: Rosette, request: Request, ring_on_paper: Teeth?) {
   claim if petals_off(a, request) == petals_off(b, request) {
-    fits_better(a, b, request, pinned_ring)
-      == (misfit(a, request, pinned_ring) < misfit(b, request, pinned_ring))
+    fits_better(a, b, request, ring_on_paper)
+      == (misfit(a, request, ring_on_paper) < misfit(b, request, ring_on_paper))
   }
 }
 
-// Returns the eligible combinations, best first. `pinned_ring` is the ring that the layer before
-// left on the paper.
-pub fn rank(owned: Inventory, request: Request, pinned_ring: Teeth?) -> List<Rosette> {
-  claim is_ranking(result, owned, request, pinned_ring)
+// Returns the eligible combinations, best first. `ring_on_paper` is the ring that the layer before
+// used, if there was one.
+pub fn rank(owned: Inventory, request: Request, ring_on_paper: Teeth?) -> List<Rosette> {
+  claim is_ranking(result, owned, request, ring_on_paper)
   claim every rosette: Rosette { result.has(rosette) == is_eligible(owned, rosette, request) }
 
   var ranked = eligible(owned, request)
-  ranked.sort_by(rosette => misfit(rosette, request, pinned_ring))
+  ranked.sort_by(rosette => misfit(rosette, request, ring_on_paper))
   prove every i in 0..ranked.size { is_eligible(owned, ranked[i], request) }
 
   prove every i in 0..ranked.size {
     every j in i + 1..ranked.size {
-      misfit(ranked[i], request, pinned_ring) <= misfit(ranked[j], request, pinned_ring)
+      misfit(ranked[i], request, ring_on_paper) <= misfit(ranked[j], request, ring_on_paper)
     }
   }
 
   prove every i in 0..ranked.size {
-    every j in i + 1..ranked.size { not fits_better(ranked[j], ranked[i], request, pinned_ring) }
+    every j in i + 1..ranked.size {
+      not fits_better(ranked[j], ranked[i], request, ring_on_paper)
+    }
   } by {
-    misfit_follows_the_order(ranked[j], ranked[i], request, pinned_ring)
+    misfit_follows_the_order(ranked[j], ranked[i], request, ring_on_paper)
   }
 
   ranked

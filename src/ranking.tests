@@ -3,9 +3,9 @@ import ./request as requests
 
 // Ranks a box in which a gear's radius is one millimeter for each tooth. Each combination is shown
 // as ring/wheel/hole.
-fn ranked(gears: Str, words: Str, pinned_ring: Teeth? = none) -> Text {
+fn ranked(gears: Str, words: Str, ring_on_paper: Teeth? = none) -> Text {
   owned = inventory.parse("scale 96 teeth 192 mm\n{gears.replace("; ", "\n")}")
-  rank(owned, requests.parse(words)[0], pinned_ring)
+  rank(owned, requests.parse(words)[0], ring_on_paper)
     .map(it => "{it.pair.ring}/{it.pair.wheel}/{it.hole.number}")
     .join(" ")
 }
@@ -48,8 +48,8 @@ test "a ring with a starting tooth for each pen comes first" {
 test "the pinned ring is kept, unless another fits the request better" {
   gears = "ring 96; ring 144; wheel 40 holes 32; wheel 60 holes 20"
   expect ranked(gears, "12") == "96/40/1 144/60/1"
-  expect ranked(gears, "12", pinned_ring: 144) == "144/60/1 96/40/1"
-  expect ranked(gears, "12 27%", pinned_ring: 144) == "96/40/1 144/60/1"
+  expect ranked(gears, "12", ring_on_paper: 144) == "144/60/1 96/40/1"
+  expect ranked(gears, "12 27%", ring_on_paper: 144) == "96/40/1 144/60/1"
 }
 
 test "only for pointed tips, a wheel of up to half the ring comes before the usual opening" {

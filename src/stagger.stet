@@ -41,14 +41,14 @@ fn tip_gap(a: Pattern, a_start: Int, b: Pattern, b_start: Int) -> F64 {
 
 // How well some layers keep clear of others, with what matters most first. More is better. Every
 // gap counts, since the narrowest is often the same however the layers are turned.
-data Clearance {
+data Separation {
   minus_tips_in_line: Int,
   gaps: List<F64>,  // between each two layers, narrowest first
 }
 
-Clearance is Ordered
+Separation is Ordered
 
-fn clearance(current: Pattern, starts: [Int], placed: [(Pattern, Int)]) -> Clearance {
+fn separation(current: Pattern, starts: [Int], placed: [(Pattern, Int)]) -> Separation {
   var tips_in_line = 0, gaps = List<F64>()
   for start in starts {
     for (other, other_start) in placed {
@@ -59,7 +59,7 @@ fn clearance(current: Pattern, starts: [Int], placed: [(Pattern, Int)]) -> Clear
   }
 
   gaps.sort_by(gap => gap)
-  Clearance { minus_tips_in_line: -tips_in_line, gaps }
+  Separation { minus_tips_in_line: -tips_in_line, gaps }
 }
 
 // Turns each pattern's layers together, to keep their tips as clear as possible of those of the
@@ -70,7 +70,7 @@ fn choose_shifts(patterns: [Pattern]) -> Map<Pattern, Size> {
     if shifts.has(current) { continue }
     count = min(patterns.count(other => other == current), current.spacing)
     turns = List.filled_by(current.spacing, shift => shift)
-    best = turns.max_by(shift => clearance(current, spread_all(count, current, shift), placed))
+    best = turns.max_by(shift => separation(current, spread_all(count, current, shift), placed))
       else panic("a petal has a tooth")
 
     shifts[current] = best
