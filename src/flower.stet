@@ -5,7 +5,7 @@ import ./nesting { BrokenLink, Space, can_finish, fits_inside, is_choice, makes_
 import ./ranking {
   can_draw, eligible, fits_better, is_in_box, is_in_order, is_nearest_in_box, rank,
 }
-import ./request { Pen, Request }
+import ./request { Pen, Request, is_around }
 import ./rosette { Rosette }
 import ./stagger
 
@@ -27,7 +27,7 @@ pub type Refusal =
   | nothing_fits
   | no_such_ring(Teeth)
   | not_on_ring(request: Request, ring: Teeth, elsewhere: Rosette)
-  | no_such_choice(request: Request, choices: Int)
+  | no_such_choice(request_index: Size, choices: Int)
   | cant_nest(BrokenLink)
 
 pub fn Pick.rosette(self) -> read Rosette { @ranked[@chosen] }
@@ -187,7 +187,7 @@ fn pick(
   }
 
   request = requests[index]
-  inner = if index > 0 and requests[index - 1].is_inside { previous } else { none }
+  inner = if is_around(requests, index) { previous } else { none }
   space = Space { inner, outer_center }
   var ranked = rank(owned, request, previous?.pair.ring)
   prove every other in ranked {
@@ -197,7 +197,7 @@ fn pick(
   ranked.retain(rosette => space.holds(rosette))
   if ranked.is_empty() {
     prove every other: Rosette { not is_choice(other, owned, requests, index, previous) }
-    prove not (index > 0 and requests[index - 1].is_inside)
+    prove not is_around(requests, index)
 
     if eligible(owned, request).is_empty() { fail why_not_drawn(owned, requests) }
     link = nesting.first_broken_link(owned, requests) else fail why_not_drawn(owned, requests)
@@ -205,7 +205,7 @@ fn pick(
   }
 
   choice = request.choice else 1
-  if choice > ranked.size { fail Refusal.no_such_choice(request, ranked.size) }
+  if choice > ranked.size { fail Refusal.no_such_choice(index, ranked.size) }
   Pick { request, ranked, chosen: choice - 1 }
 }
 

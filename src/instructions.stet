@@ -1,7 +1,7 @@
 // The words that tell the teacher how to draw a flower. The terminal and the picture share them.
 import unicode
 import ./flower { Flower, Layer, Pick, is_substitute }
-import ./request { Positive, Request }
+import ./request { Positive, Request, describe }
 import ./rosette { Rosette }
 
 // Holes come in steps, so an opening that's within this many points of the request isn't remarked
@@ -141,19 +141,24 @@ fn ranking_rows(pick: Pick, top: Positive) -> List<List<Text>> {
   rows
 }
 
-fn ranking_text(pick: Pick, top: Positive) -> Text {
+fn ranking_text(pick: Pick, heading: Str, top: Positive) -> Text {
   var rows: List<List<Text>> = [
     ["choice", "ring", "wheel", "hole", "petals", "laps", "opening", "width", "tips"],
   ]
   rows.append(ranking_rows(pick, top))
 
   choices = pick.ranked.size.with_noun("choice", "choices")
-  "{pick.request.description()} ({choices})\n{unicode.format_table(rows, [unicode.Align.right; 8])}"
+  "{heading} ({choices})\n{unicode.format_table(rows, [unicode.Align.right; 8])}"
 }
 
 // The ranking for each request, and then the steps for each pen.
 pub fn report(flower: Flower, top: Positive) -> Text {
-  var sections = flower.picks.map(pick => ranking_text(pick, top))
+  requests = flower.picks.map(pick => pick.request)
+  var sections = List<Text>()
+  for index, pick in flower.picks {
+    sections.push(ranking_text(pick, describe(requests, index), top))
+  }
+
   for index in 0..flower.layers.size { sections.push(card(flower, index).text()) }
   sections.join("\n")
 }

@@ -117,8 +117,10 @@ fn design(owned: Inventory, requests: [Request]) -> Flower {
       :nothing_fits => "the box has no wheel that fits inside one of its rings"
       :no_such_ring(ring) => "the box has no ring {ring}"
       :not_on_ring(asked, ring, elsewhere) => wrong_ring_message(asked, ring, elsewhere)
-      :no_such_choice(asked, choices) =>
-        "the box has only {choices.with_noun("choice", "choices")} for {asked.description()}"
+      :no_such_choice(index, choices) => {
+        asked = request.describe(requests, index)
+        "the box has only {choices.with_noun("choice", "choices")} for {asked}"
+      }
       :cant_nest(link) => broken_link_message(link)
     })
   }

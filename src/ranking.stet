@@ -173,7 +173,7 @@ fn misfit(rosette: Rosette, request: Request, ring_on_paper: Teeth?) -> Misfit {
   millimeters_off = request.width.map(wanted => (rosette.width() - wanted).abs()) else 0
   Misfit {
     tips: if request.tips is some(tips) { (Int(rosette.tips()) - Int(tips)).abs() } else { 0 },
-    pens_without_a_tooth: max(request.layer_count() - rosette.pair.teeth_per_petal(), 0),
+    pens_without_a_tooth: max(request.pens.size - rosette.pair.teeth_per_petal(), 0),
     opening_and_width: points_off + millimeters_off,
     needs_ring_swap: ring_on_paper is some(ring) and ring != rosette.pair.ring,
     loops_at_points: request.tips == :pointed and rosette.has_loops(),

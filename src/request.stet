@@ -17,7 +17,6 @@ pub data Request {
   choice: Positive? = none,
   pens: List<Pen> = [],
   is_inside: Bool = false,  // It goes in the blank center of the next request.
-  is_around: Bool = false,  // The request before it goes in its blank center.
   ring: Teeth? = none,      // It has to be drawn on this ring.
 }
 
@@ -29,16 +28,21 @@ const spare_pens = ["crimson", "royalblue", "darkorange", "seagreen", "purple", 
 // The color as #rrggbb.
 pub fn Pen.hex(self) -> Text { "#{Int(@color.rgba >> 8).hex(6)}" }
 
-pub fn Request.layer_count(self) -> Positive { max(@pens.size, 1) }
+// Whether the request before the one at `index` goes in its blank center.
+pub fn is_around(requests: [Request], index: Size) -> Bool {
+  index > 0 and requests[index - 1].is_inside
+}
 
-pub fn Request.description(self) -> Text {
-  var parts: List<Text> = [@petals.with_noun("petal", "petals")]
-  if @tips is some(tips) { parts.push("{tips.name} tips") }
-  if @opening is some(opening) { parts.push("{opening}% opening") }
-  if @width is some(width) { parts.push("{width} mm wide") }
-  if @is_around { parts.push("around the one before") }
-  if @is_inside { parts.push("inside the next") }
-  if @ring is some(ring) { parts.push("on ring {ring}") }
+// The request at `index`, in the words of its heading.
+pub fn describe(requests: [Request], index: Size) -> Text {
+  request = requests[index]
+  var parts: List<Text> = [request.petals.with_noun("petal", "petals")]
+  if request.tips is some(tips) { parts.push("{tips.name} tips") }
+  if request.opening is some(opening) { parts.push("{opening}% opening") }
+  if request.width is some(width) { parts.push("{width} mm wide") }
+  if is_around(requests, index) { parts.push("around the one before") }
+  if request.is_inside { parts.push("inside the next") }
+  if request.ring is some(ring) { parts.push("on ring {ring}") }
   parts.join(", ")
 }
 
@@ -158,7 +162,7 @@ pub fn parse(text: Str, ring: Teeth? = none) -> List<Request> {
   var requests = List<Request>(), last_inside = ""
   for word in text.replace(",", " ").words() {
     if parse_petals(word) is some(petals) {
-      requests.push(Request { petals, ring, is_around: requests.last()?.is_inside else false })
+      requests.push(Request { petals, ring })
     } else {
       edit request = requests.last()
         else fail refuse(word, "needs a petal count before it, as in 12 looped 30% red")

@@ -1,6 +1,7 @@
 fn summary(text: Str) -> Text {
   requests = parse(text) catch bad { return "{bad.word} {bad.reason}" }
-  requests.map(it => "{it.description()}: {it.pens.map(pen => pen.name).join(" ")}").join("; ")
+  pens = requests.map(request => request.pens.map(pen => pen.name).join(" "))
+  List.filled_by(requests.size, at => "{describe(requests, at)}: {pens[at]}").join("; ")
 }
 
 test summary {
