@@ -2,7 +2,7 @@
 import ./gears { Pair, Teeth }
 import ./inventory { Inventory }
 import ./request { Request }
-import ./rosette { Rosette }
+import ./rosette { Rosette, Tips }
 
 // The opening to aim for when none is asked for. A smaller one wears a hole in the paper.
 const usual_opening = 20
@@ -155,6 +155,16 @@ pub fn eligible(owned: Inventory, request: Request) -> List<Rosette> {
   nearest
 }
 
+// How unlike two kinds of tips look. Rounded ones are halfway between the other two.
+table tips_off(wanted: Tips, drawn: Tips) -> Int {
+  :pointed | :pointed => 0
+  :rounded | :rounded => 0
+  :looped  | :looped  => 0
+  :rounded | _        => 1
+  _        | :rounded => 1
+  _        | _        => 2
+}
+
 // How far a combination is from a request, with what matters most first. Less is better.
 data Misfit {
   tips: Int,
@@ -172,7 +182,7 @@ fn misfit(rosette: Rosette, request: Request, ring_on_paper: Teeth?) -> Misfit {
   points_off = request.opening.map(wanted => (rosette.opening() - wanted).abs()) else 0
   millimeters_off = request.width.map(wanted => (rosette.width() - wanted).abs()) else 0
   Misfit {
-    tips: if request.tips is some(tips) { (Int(rosette.tips()) - Int(tips)).abs() } else { 0 },
+    tips: if request.tips is some(tips) { tips_off(tips, rosette.tips()) } else { 0 },
     pens_without_a_tooth: max(request.pens.size - rosette.pair.teeth_per_petal(), 0),
     opening_and_width: points_off + millimeters_off,
     needs_ring_swap: ring_on_paper is some(ring) and ring != rosette.pair.ring,

@@ -4,7 +4,6 @@ import ./inventory { Hole, Scale }
 
 pub type Percent = Int where 0 <= it <= 100
 
-// Each of these looks more like its neighbors than like the other.
 pub type Tips = pointed | rounded | looped
 
 // A tip looks pointed if the pen turns it within this share of the flower's radius. A loop has to
