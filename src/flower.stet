@@ -36,9 +36,9 @@ fn Layer.line(self) -> stagger.Line {
   stagger.Line { pair: @rosette.pair, distance: @rosette.hole.distance }
 }
 
-// How far across a petal the layer would start, if its request had the petal to itself. Equal
-// fractions round to the same float, so they tie.
-fn Layer.fraction(self) -> F64 { F64(@pen_index) / F64(@request.pens.size) }
+fn Layer.stroke(self) -> stagger.Stroke {
+  stagger.Stroke { line: @line(), pen_index: @pen_index, pen_count: @request.pens.size }
+}
 
 pub fn is_substitute(rosette: Rosette, request: Request) -> Bool {
   rosette.pair.petals() != request.petals
@@ -237,11 +237,11 @@ fn staggered(take layers: List<Layer>) -> List<Layer> {
     result[i] == Layer { ..(old layers)[i], start: result[i].start }
   }
 
-  lines = layers.map(layer => layer.line())
-  starts = stagger.starting_teeth(lines, layers.map(layer => layer.fraction()))
+  strokes = layers.map(layer => layer.stroke())
+  starts = stagger.starting_teeth(strokes)
   for index, edit layer in layers { layer.start = starts[index] }
 
-  spec patterns = stagger.patterns_of(lines)
+  spec patterns = stagger.patterns_of(strokes)
   prove every j in 0..layers.size {
     layers[..j].count(earlier => is_alike(earlier, layers[j]))
       == patterns[..j].count_of(patterns[j])

@@ -1,12 +1,18 @@
 // Chooses the ring tooth at which each layer starts, so that its tips fall between the others'.
 //
 // Starting one tooth further on turns a drawing by one tooth. Turning it by a whole petal changes
-// nothing, so a layer has just `spacing` different starts.
+// nothing, so a layer has just `spacing` different starts. The layers that have one pattern form a
+// set, which shares those starts.
+part stagger_proofs
+
 import ./gears { Pair, Teeth }
 import ./inventory { Millimeters }
 
 // What a layer draws, before it's turned. `distance` is its hole's, from the center of the wheel.
 pub data Line { pair: Pair, distance: Millimeters }
+
+// A layer that needs a starting tooth. Its pen is one of its request's `pen_count`.
+pub data Stroke { line: Line, pen_index: Size, pen_count: Size }
 
 // Where a layer's tips touch: every `spacing` teeth around a ring.
 pub data Pattern { ring: Teeth, spacing: Teeth }
@@ -15,28 +21,79 @@ pub fn pattern(pair: Pair) -> Pattern {
   Pattern { ring: pair.ring, spacing: pair.teeth_per_petal() }
 }
 
+pub fn patterns_of(strokes: [Stroke]) -> List<Pattern> {
+  strokes.map(stroke => pattern(stroke.line.pair))
+}
+
 fn Pattern.petals(self) -> Int { @ring / @spacing }
 
-// Spreads `count` layers of one pattern as evenly as whole teeth allow, and returns where the one
-// at `place` starts. If there are too few teeth, the first layers take one each.
-fn spread(place: Size, count: Size, spacing: Teeth, shift: Size) -> Int {
-  claim 0 <= result < spacing
+// Returns each layer's starting tooth, counted clockwise from the top of its ring. The sets are
+// settled one at a time, in the order of their first layers.
+pub fn starting_teeth(strokes: [Stroke]) -> List<Int> {
+  claim result.size == strokes.size
+  claim every j in 0..strokes.size { starts_well(strokes, result, j) }
 
-  offset = if place < count <= spacing { place * spacing / count } else { place }
-  (shift + offset) % spacing
+  patterns = patterns_of(strokes)
+  distinct = Set.of(patterns)
+  var starts = List.filled(strokes.size, 0), placed = Set<(Pattern, Int)>()
+  for current in distinct {
+    invariant starts.size == strokes.size
+    invariant every j in 0..strokes.size {
+      if not _rest.has(patterns[j]) { starts_well(strokes, starts, j) }
+    }
+
+    members = positions_of(current, patterns)
+    set = members.map(index => strokes[index])
+    has_room = set.size <= current.spacing
+    teeth = if has_room { spread_out(set, current, placed.keys()) } else { share_out(set, current) }
+    for tooth in teeth { placed.add((current, tooth)) }
+
+    spec before = starts
+    hand_out(teeth, members, edit starts)
+    proof settling_a_set(strokes, before, starts, current, members, set, teeth)
+  }
+
+  starts
 }
 
-fn spread_all(count: Size, current: Pattern, shift: Size) -> List<Int> {
-  List.filled_by(count, place => spread(place, count, current.spacing, shift))
+// Starts a set that has a tooth for each layer. It's spread evenly, and turned away from the layers
+// that are already `placed`. Its layers take those teeth in order of fraction, and since the sort
+// is stable, a tie goes to the earlier one.
+fn spread_out(set: [Stroke], current: Pattern, placed: [(Pattern, Int)]) -> List<Int> {
+  require set.size <= current.spacing
+  claim shares_well(set, result, current)
+
+  shifts = List.filled_by(current.spacing, shift => shift)
+  best = shifts.max_by(shift => separation(current, even_teeth(set.size, current, shift), placed))
+    else panic("a petal has a tooth")
+
+  order = List.filled_by(set.size, index => index).sorted_by(index => set[index].fraction())
+  var starts = List.filled(set.size, 0)
+  hand_out(even_teeth(set.size, current, best), order, edit starts)
+  prove every i in 0..set.size { order.has(i) }
+  starts
 }
 
-// The smallest angle between a tip of one layer and a tip of the other, in turns.
-fn tip_gap(a: Pattern, a_start: Int, b: Pattern, b_start: Int) -> F64 {
-  // In these units a tooth of either ring is a whole number.
-  turn = a.ring * b.ring
-  period = (a.spacing * b.ring).gcd(b.spacing * a.ring)
-  ahead = (a_start * b.ring - b_start * a.ring).floor_mod(period)
-  F64(min(ahead, period - ahead)) / F64(turn)
+// How far across a petal the layer would start, if its request had the petal to itself. Equal
+// fractions round to the same float, so they tie.
+fn Stroke.fraction(self) -> F64 { F64(@pen_index) / F64(@pen_count) }
+
+// `count` teeth across a petal, from `shift` on, as evenly spaced as whole teeth allow.
+fn even_teeth(count: Size, current: Pattern, shift: Size) -> List<Int> {
+  require count <= current.spacing
+  claim result.size == count
+  claim every j in 0..count {
+    0 <= result[j] < current.spacing and every i in 0..j { result[i] != result[j] }
+  }
+
+  proof even_teeth_differ(count, current.spacing, shift)
+  List.filled_by(count, place => even_tooth(place, count, current.spacing, shift))
+}
+
+fn even_tooth(place: Size, count: Size, spacing: Teeth, shift: Size) -> Int {
+  require place < count
+
+  (shift + place * spacing / count) % spacing
 }
 
 // How well some layers keep clear of others, with what matters most first. More is better. Every
@@ -62,169 +119,126 @@ fn separation(current: Pattern, starts: [Int], placed: [(Pattern, Int)]) -> Sepa
   Separation { minus_tips_in_line: -tips_in_line, gaps }
 }
 
-// Turns each pattern's layers together, to keep their tips as clear as possible of those of the
-// patterns before it.
-fn choose_shifts(patterns: [Pattern]) -> Map<Pattern, Size> {
-  var shifts = Map<Pattern, Size>(), placed = List<(Pattern, Int)>()
-  for current in patterns {
-    if shifts.has(current) { continue }
-    count = min(patterns.count(other => other == current), current.spacing)
-    turns = List.filled_by(current.spacing, shift => shift)
-    best = turns.max_by(shift => separation(current, spread_all(count, current, shift), placed))
-      else panic("a petal has a tooth")
-
-    shifts[current] = best
-    for start in spread_all(count, current, best) { placed.push((current, start)) }
-  }
-
-  shifts
+// The smallest angle between a tip of one layer and a tip of the other, in turns.
+fn tip_gap(a: Pattern, a_start: Int, b: Pattern, b_start: Int) -> F64 {
+  // In these units a tooth of either ring is a whole number.
+  turn = a.ring * b.ring
+  period = (a.spacing * b.ring).gcd(b.spacing * a.ring)
+  ahead = (a_start * b.ring - b_start * a.ring).floor_mod(period)
+  F64(min(ahead, period - ahead)) / F64(turn)
 }
 
-// Chooses a tooth for a layer to share with the earlier ones, which began at `starts`. It prefers
-// one from which its own line hasn't been drawn, and then the least used.
-fn shared_tooth(line: Line, earlier: [Line], starts: [Int]) -> Int {
-  require starts.size == earlier.size
-  claim 0 <= result < line.pair.teeth_per_petal()
-  claim is_new_or_forced(line, result, earlier, starts)
+// Starts a set that has more layers than teeth. It uses every tooth, so there's no use in turning
+// it. The first layers take one each, in their own order, and the rest have to share.
+fn share_out(set: [Stroke], current: Pattern) -> List<Int> {
+  require set.size > current.spacing
+  proved require every stroke in set { pattern(stroke.line.pair) == current }
+  claim shares_well(set, result, current)
 
-  own = pattern(line.pair)
-  var retraces = List.filled(own.spacing, false), uses = List.filled(own.spacing, 0)
-  for index, other in earlier {
-    invariant every tooth in 0..own.spacing {
-      retraces[tooth] == is_drawn(line, tooth, earlier[..index], starts)
-    }
+  var starts = List.filled_by(current.spacing, tooth => tooth)
+  for index in current.spacing..set.size {
+    invariant shares_well(set[..index], starts, current)
 
-    if other == line { retraces[starts[index]] = true }
-    if pattern(other.pair) == own { uses[starts[index]] += 1 }
-  }
-
-  teeth = List.filled_by(own.spacing, tooth => tooth)
-  teeth.min_by(tooth => (retraces[tooth], uses[tooth])) else panic("a petal has a tooth")
-}
-
-// One of the layers draws `line` from `tooth`.
-pub spec fn is_drawn(line: Line, tooth: Int, lines: [Line], starts: [Int]) -> Bool {
-  any k in 0..min(lines.size, starts.size) { lines[k] == line and starts[k] == tooth }
-}
-
-// The line hasn't been drawn from `start`, or else it has been from every tooth.
-pub spec fn is_new_or_forced(line: Line, start: Int, lines: [Line], starts: [Int]) -> Bool {
-  not is_drawn(line, start, lines, starts)
-    or every tooth in 0..line.pair.teeth_per_petal() { is_drawn(line, tooth, lines, starts) }
-}
-
-pub fn patterns_of(lines: [Line]) -> List<Pattern> { lines.map(line => pattern(line.pair)) }
-
-// Returns each layer's starting tooth, counted clockwise from the top of its ring.
-// Layers of one pattern take their teeth in the order of their `fractions`, and a tie goes to the
-// earlier layer. If there are too few teeth, they go in their own order.
-pub fn starting_teeth(lines: [Line], fractions: [F64]) -> List<Int> {
-  require fractions.size == lines.size
-  claim result.size == lines.size
-  claim every i in 0..lines.size { 0 <= result[i] < lines[i].pair.teeth_per_petal() }
-
-  // A start is only used again once the earlier layers of that pattern have taken every one.
-  claim every j in 0..lines.size {
-    patterns = patterns_of(lines)
-    every i in 0..j {
-      if patterns[i] == patterns[j] and result[i] == result[j] {
-        patterns[..j].count_of(patterns[j]) >= patterns[j].spacing
-      }
-    }
-  }
-
-  // A line is only drawn twice from one tooth once it's been drawn from every one.
-  claim every j in 0..lines.size {
-    is_new_or_forced(lines[j], result[j], lines[..j], result[..j])
-  }
-
-  patterns = patterns_of(lines)
-  shifts = choose_shifts(patterns)
-  order = List.filled_by(lines.size, index => index).sorted_by(index => fractions[index])
-  var starts = List<Int>()
-  for index, current in patterns {
-    invariant starts.size == index
-    invariant every i in 0..index { 0 <= starts[i] < lines[i].pair.teeth_per_petal() }
-    invariant every i in 0..index {
-      if patterns[..i].count_of(patterns[i]) < patterns[i].spacing {
-        starts[i] == start_at(patterns, order, i, shifts.get(patterns[i]) else 0)
-      } else {
-        is_new_or_forced(lines[i], starts[i], lines[..i], starts[..i])
-      }
-    }
-
-    shift = shifts.get(current) else panic("every pattern has a shift")
-    if patterns[..index].count(other => other == current) < current.spacing {
-      starts.push(start_at(patterns, order, index, shift))
-    } else {
-      starts.push(shared_tooth(lines[index], lines[..index], starts))
-    }
-  }
-
-  prove every j in 0..patterns.size {
-    every i in 0..j {
-      if patterns[i] == patterns[j] and starts[i] == starts[j] {
-        patterns[..j].count_of(patterns[j]) >= patterns[j].spacing
-      }
-    }
-  } by {
-    starts_differ(patterns, order, i, j, shifts.get(patterns[j]) else 0)
+    starts.push(shared_tooth(set[index].line, current, set[..index], starts))
   }
 
   starts
 }
 
-// The positions of one pattern's layers, as they come in `order`, which lists every layer's.
-fn alike_in_order(patterns: [Pattern], order: [Int], current: Pattern) -> List<Int> {
-  order.filter(other => patterns.get(other) == current)
-}
+// Chooses a tooth for a layer to share with the earlier ones of its set, which began at `starts`.
+// It prefers one from which its own line hasn't been drawn, and then the least used.
+fn shared_tooth(line: Line, current: Pattern, earlier: [Stroke], starts: [Int]) -> Int {
+  require starts.size == earlier.size, current == pattern(line.pair)
+  claim 0 <= result < current.spacing
+  claim is_new_or_forced(line, result, earlier, starts)
 
-// The layer's place among those of its pattern, which are `alike`.
-fn place_of(patterns: [Pattern], alike: [Int], index: Size) -> Size {
-  current = patterns[index]
-  if alike.size > current.spacing { return patterns[..index].count(other => other == current) }
-  alike.find(index) else panic("every layer is in the order")
-}
+  var retraces = List.filled(current.spacing, false), uses = List.filled(current.spacing, 0)
+  for index, other in earlier {
+    invariant every tooth in 0..current.spacing {
+      retraces[tooth] == is_drawn(line, tooth, earlier[..index], starts)
+    }
 
-fn start_at(patterns: [Pattern], order: [Int], index: Size, shift: Size) -> Int {
-  claim 0 <= result < patterns[index].spacing
-
-  current = patterns[index]
-  alike = alike_in_order(patterns, order, current)
-  spread(place_of(patterns, alike, index), alike.size, current.spacing, shift)
-}
-
-proof fn starts_differ(patterns: [Pattern], order: [Int], i: Size, j: Size, shift: Size) {
-  require i < j < patterns.size
-  require order.has(i), order.has(j)
-  claim if patterns[i] == patterns[j]
-      and patterns[..j].count_of(patterns[j]) < patterns[j].spacing {
-    patterns[..i].count_of(patterns[i]) < patterns[i].spacing
-      and start_at(patterns, order, i, shift) != start_at(patterns, order, j, shift)
+    if other.line == line { retraces[starts[index]] = true }
+    uses[starts[index]] += 1
   }
 
-  current = patterns[j]
-  if patterns[i] == current and patterns[..j].count_of(current) < current.spacing {
-    alike = alike_in_order(patterns, order, current)
-    first = place_of(patterns, alike, i)
-    second = place_of(patterns, alike, j)
+  teeth = List.filled_by(current.spacing, tooth => tooth)
+  teeth.min_by(tooth => (retraces[tooth], uses[tooth])) else panic("a petal has a tooth")
+}
 
-    // The two layers have different places among those of their pattern, in either order.
-    prove patterns[..i].count_of(current) < patterns[..j].count_of(current)
-    prove first != second
-    spread_differs(min(first, second), max(first, second), alike.size, current.spacing, shift)
+fn positions_of(wanted: Pattern, patterns: [Pattern]) -> List<Int> {
+  claim are_positions_of(result, wanted, patterns)
+
+  var positions = List<Int>()
+  for index, other in patterns {
+    invariant positions.size == patterns[..index].count_of(wanted)
+    invariant every k in 0..positions.size {
+      0 <= positions[k] < index
+        and patterns[positions[k]] == wanted
+        and patterns[..positions[k]].count_of(wanted) == k
+    }
+
+    invariant every k in 0..positions.size {
+      every h in 0..k { positions[h] < positions[k] }
+    }
+
+    invariant every j in 0..index {
+      if patterns[j] == wanted { positions.has(j) }
+    }
+
+    if other == wanted { positions.push(index) }
+  }
+
+  positions
+}
+
+// Gives the first tooth to the layer at the first of the positions, and so on.
+fn hand_out(teeth: [Int], positions: [Int], edit starts: List<Int>) {
+  require teeth.size == positions.size
+  claim starts.size == (old starts).size
+  claim every j in 0..starts.size {
+    if positions.has(j) {
+      any k in 0..positions.size { positions[k] == j and starts[j] == teeth[k] }
+    } else {
+      starts[j] == (old starts)[j]
+    }
+  }
+
+  for at, position in positions {
+    invariant starts.size == (old starts).size
+    invariant every j in 0..starts.size {
+      if positions[..at].has(j) {
+        any k in 0..at { positions[k] == j and starts[j] == teeth[k] }
+      } else {
+        starts[j] == (old starts)[j]
+      }
+    }
+
+    starts[position] = teeth[at]
   }
 }
 
-proof fn spread_differs(first: Size, second: Size, count: Size, spacing: Teeth, shift: Size) {
-  require first < second < count, second < spacing
-  claim spread(first, count, spacing, shift) != spread(second, count, spacing, shift)
+// The layer at `j` starts on one of the teeth across its petal. It only shares that tooth once the
+// earlier layers of its set have taken every one, and only retraces a line if it has to.
+pub spec fn starts_well(strokes: [Stroke], starts: [Int], j: Int) -> Bool {
+  patterns = patterns_of(strokes)
+  0 <= j < strokes.size == starts.size
+    and 0 <= starts[j] < strokes[j].line.pair.teeth_per_petal()
+    and is_new_or_forced(strokes[j].line, starts[j], strokes[..j], starts[..j])
+    and every i in 0..j {
+      if patterns[i] == patterns[j] and starts[i] == starts[j] {
+        patterns[..j].count_of(patterns[j]) >= patterns[j].spacing
+      }
+    }
+}
 
-  if count <= spacing {
-    // Before dividing by the count, the two offsets are at least a count apart.
-    prove first * spacing + count <= second * spacing
+// The line hasn't been drawn from `start`, or else it has been from every tooth.
+pub spec fn is_new_or_forced(line: Line, start: Int, strokes: [Stroke], starts: [Int]) -> Bool {
+  not is_drawn(line, start, strokes, starts)
+    or every tooth in 0..line.pair.teeth_per_petal() { is_drawn(line, tooth, strokes, starts) }
+}
 
-    // So their offsets differ, by less than a petal, and one shift can't bring them together.
-    prove 0 <= first * spacing / count < second * spacing / count < spacing
-  }
+// One of the layers draws `line` from `tooth`.
+pub spec fn is_drawn(line: Line, tooth: Int, strokes: [Stroke], starts: [Int]) -> Bool {
+  any k in 0..min(strokes.size, starts.size) { strokes[k].line == line and starts[k] == tooth }
 }

@@ -1,12 +1,11 @@
-// Each layer is a ring and a wheel.
-fn lines_of(layers: [(Teeth, Teeth)]) -> List<Line> {
-  layers.map(((ring, wheel)) => Line { pair: Pair { ring, wheel }, distance: 5 })
+// Each layer is a ring and a wheel, and is the only one of its request.
+fn strokes_of(layers: [(Teeth, Teeth)]) -> List<Stroke> {
+  layers.map(((ring, wheel)) => {
+    Stroke { line: Line { pair: Pair { ring, wheel }, distance: 5 }, pen_index: 0, pen_count: 1 }
+  })
 }
 
-// Each layer is the only one of its request.
-fn teeth_in_turn(lines: [Line]) -> List<Int> { starting_teeth(lines, lines.map(_ => 0.0)) }
-
-fn starts(layers: [(Teeth, Teeth)]) -> List<Int> { teeth_in_turn(lines_of(layers)) }
+fn starts(layers: [(Teeth, Teeth)]) -> List<Int> { starting_teeth(strokes_of(layers)) }
 
 test "layers with the same petals share the gap between two tips evenly" {
   expect starts([]) == []
@@ -79,11 +78,11 @@ const patterns_tried = [
 type PatternTried = Size where it < 8
 type Mix = List<PatternTried> where it.size <= 12
 
-fn lines_in(mix: Mix) -> List<Line> { lines_of(mix.map(at => patterns_tried[at])) }
+fn strokes_in(mix: Mix) -> List<Stroke> { strokes_of(mix.map(at => patterns_tried[at])) }
 
 test "like layers are spread as evenly as whole teeth allow" (mix: Mix) {
-  patterns = patterns_of(lines_in(mix))
-  teeth = teeth_in_turn(lines_in(mix))
+  patterns = patterns_of(strokes_in(mix))
+  teeth = starting_teeth(strokes_in(mix))
   for current in patterns {
     var alike = List<Int>()
     for at, other in patterns {
@@ -113,8 +112,8 @@ fn pairings(patterns: [Pattern], first: Size) -> List<(Int, Int)> {
 }
 
 test "no turn of a later set would keep its tips further from those before it" (mix: Mix) {
-  patterns = patterns_of(lines_in(mix))
-  teeth = teeth_in_turn(lines_in(mix))
+  patterns = patterns_of(strokes_in(mix))
+  teeth = starting_teeth(strokes_in(mix))
   for first, current in patterns {
     if patterns[..first].has(current) { continue }
     gaps = List.filled_by(current.spacing, turn => {
@@ -137,9 +136,9 @@ fn tip_angles(pair: Pair, start: Int) -> Set<Int> {
 }
 
 test "no turn of a later set would put fewer tips in line with those before it" (mix: Mix) {
-  lines = lines_in(mix)
-  patterns = patterns_of(lines)
-  teeth = teeth_in_turn(lines)
+  strokes = strokes_in(mix)
+  patterns = patterns_of(strokes)
+  teeth = starting_teeth(strokes)
   for first, current in patterns {
     if patterns[..first].has(current) { continue }
 
@@ -151,8 +150,8 @@ test "no turn of a later set would put fewer tips in line with those before it" 
     }
 
     in_line = List.filled_by(current.spacing, turn => pairs.sum(((i, j)) => {
-      own = tip_angles(lines[i].pair, teeth[i] + turn)
-      own.intersection(tip_angles(lines[j].pair, teeth[j])).size
+      own = tip_angles(strokes[i].line.pair, teeth[i] + turn)
+      own.intersection(tip_angles(strokes[j].line.pair, teeth[j])).size
     }))
 
     expect in_line.min() == in_line[0]
@@ -160,8 +159,8 @@ test "no turn of a later set would put fewer tips in line with those before it" 
 }
 
 test "no turn of a later set would move it away from one layer, and nearer to none" (mix: Mix) {
-  patterns = patterns_of(lines_in(mix))
-  teeth = teeth_in_turn(lines_in(mix))
+  patterns = patterns_of(strokes_in(mix))
+  teeth = starting_teeth(strokes_in(mix))
   for first, current in patterns {
     if patterns[..first].has(current) { continue }
     for turn in 1..current.spacing {
