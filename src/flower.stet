@@ -1,10 +1,9 @@
 // Turns the requests into a flower: a combination for each, and a staggered layer for each pen.
 import ./gears { Teeth }
 import ./inventory { Inventory }
-import ./nesting { BrokenLink, Space, can_finish, fits_inside, is_choice, makes_chains }
-import ./ranking {
-  can_draw, eligible, fits_better, is_in_box, is_in_order, is_nearest_in_box, rank,
-}
+import ./nesting { Space, can_finish, fits_inside, is_choice }
+import ./ranking { fits_better, is_in_box, is_in_order, is_nearest_in_box, rank }
+import ./refusals { Refusal }
 import ./request { Pen, Request, is_around }
 import ./rosette { Rosette }
 import ./stagger
@@ -22,13 +21,6 @@ pub data Layer {
 }
 
 pub data Flower { picks: List<Pick>, layers: List<Layer> }
-
-pub type Refusal =
-  | nothing_fits
-  | no_such_ring(Teeth)
-  | not_on_ring(request: Request, ring: Teeth, elsewhere: Rosette)
-  | no_such_choice(request_index: Size, choices: Int)
-  | cant_nest(BrokenLink)
 
 pub fn Pick.rosette(self) -> read Rosette { @ranked[@chosen] }
 
@@ -107,41 +99,6 @@ pub spec fn retraces_only_if_forced(layers: [Layer]) -> Bool {
   }
 }
 
-// What a refusal says about a ring is true: it's missing, or only other rings draw the nearest
-// count.
-pub spec fn is_true_of_ring(refusal: Refusal, owned: Inventory, requests: [Request]) -> Bool {
-  match refusal {
-    :no_such_ring(ring) =>
-      not owned.rings.has(ring) and requests.any(request => request.ring == ring)
-    :not_on_ring(request, ring, elsewhere) => requests.has(request)
-      and request.ring == ring
-      and is_nearest_in_box(owned, elsewhere, request.petals)
-      and every other: Rosette {
-        if is_nearest_in_box(owned, other, request.petals) { other.pair.ring != ring }
-      }
-    else => true
-  }
-}
-
-// Says why the first request that has no eligible combination has none.
-fn why_not_drawn(owned: Inventory, requests: [Request]) -> Refusal {
-  claim result is :nothing_fits | :no_such_ring(_) | :not_on_ring(_, _, _)
-  claim is_true_of_ring(result, owned, requests)
-  claim if result is :nothing_fits and any other: Rosette { is_in_box(owned, other) } {
-    every request in requests { can_draw(owned, request) }
-  }
-
-  for request in requests {
-    if not eligible(owned, request).is_empty() { continue }
-    ring = request.ring else break
-    if not owned.rings.has(ring) { return :no_such_ring(ring) }
-    elsewhere = ranking.nearest_in_box(owned, request).first() else break
-    return :not_on_ring(request, ring, elsewhere)
-  }
-
-  :nothing_fits
-}
-
 // Settles the request at `index`. `previous` is the combination that was drawn before it.
 fn pick(
   owned: Inventory,
@@ -158,19 +115,10 @@ fn pick(
       and can_finish(owned, requests, index - 1, drawn)
   }
 
-  claim if fails :nothing_fits {
-    every other: Rosette { not is_in_box(owned, other) }
-  }
-
-  claim if fails :cant_nest(_) {
-    every drawn: List<Rosette> { not makes_chains(drawn, owned, requests) }
-  }
-
-  claim if fails Refusal(refusal) { is_true_of_ring(refusal, owned, requests) }
+  claim if fails Refusal(refusal) { refusals.is_true(refusal, owned, requests) }
   claim fails
     == ((requests[index].choice else 1) > rank(owned, requests[index], previous?.pair.ring)
       .count(other => is_choice(other, owned, requests, index, previous)))
-  claim if fails :no_such_choice(_, _) { requests[index].choice is not none }
   claim if fails and requests.all(request => not request.is_inside) {
     (requests[index].choice else 1) > rank(owned, requests[index], none).size
   }
@@ -198,10 +146,7 @@ fn pick(
   if ranked.is_empty() {
     prove every other: Rosette { not is_choice(other, owned, requests, index, previous) }
     prove not is_around(requests, index)
-
-    if eligible(owned, request).is_empty() { fail why_not_drawn(owned, requests) }
-    link = nesting.first_broken_link(owned, requests) else fail why_not_drawn(owned, requests)
-    fail Refusal.cant_nest(link)
+    fail refusals.why_no_choices(owned, requests, index)
   }
 
   choice = request.choice else 1
@@ -268,16 +213,7 @@ pub fn design(owned: Inventory, requests: [Request]) -> Flower {
   // Each refusal is true. Unless a particular choice is asked for, it only fails if no wheel fits
   // in any ring, the ring that's asked for can't draw the petals, or no combinations make the
   // chains.
-  claim if fails Refusal(refusal) { is_true_of_ring(refusal, owned, requests) }
-  claim if fails :nothing_fits {
-    every other: Rosette { not is_in_box(owned, other) }
-  }
-
-  claim if fails :cant_nest(_) {
-    every drawn: List<Rosette> { not makes_chains(drawn, owned, requests) }
-  }
-
-  claim if fails :no_such_choice(_, _) { requests.any(request => request.choice is not none) }
+  claim if fails Refusal(refusal) { refusals.is_true(refusal, owned, requests) }
 
   // With no chain, it only ever fails for a choice that's beyond the end of its ranking.
   claim if fails and requests.all(request => not request.is_inside) {
