@@ -99,7 +99,8 @@ pub spec fn retraces_only_if_forced(layers: [Layer]) -> Bool {
   }
 }
 
-// Settles the request at `index`. `previous` is the combination that was drawn before it.
+// Settles the request at `index`. `previous` is the combination that was drawn before it. The
+// promises are `design`'s, and the claims of this function and the next two are steps toward them.
 fn pick(
   owned: Inventory,
   requests: [Request],
@@ -119,15 +120,13 @@ fn pick(
   claim fails
     == ((requests[index].choice else 1) > rank(owned, requests[index], previous?.pair.ring)
       .count(other => is_choice(other, owned, requests, index, previous)))
+
+  // This follows from the claim above, but it's the form that `design` needs.
   claim if fails and requests.all(request => not request.is_inside) {
     (requests[index].choice else 1) > rank(owned, requests[index], none).size
   }
 
   claim if succeeds { is_pick_for(result, requests[index], previous?.pair.ring) }
-  claim if succeeds {
-    is_choice(result.rosette(), owned, requests, index, previous)
-  }
-
   claim if succeeds {
     every other: Rosette {
       result.ranked.has(other) == is_choice(other, owned, requests, index, previous)
@@ -156,7 +155,6 @@ fn pick(
 
 fn Pick.unstaggered_layers(self, layers_before: Size) -> List<Layer> {
   claim result.map(layer => layer.job()) == @jobs()
-  claim result.map(layer => layer.pen) == @request.pens
 
   request = Frozen.of(@request)
   inside_layer = if @request.is_inside { some(layers_before + @request.pens.size) } else { none }
@@ -175,10 +173,9 @@ fn Pick.unstaggered_layers(self, layers_before: Size) -> List<Layer> {
 fn staggered(take layers: List<Layer>) -> List<Layer> {
   claim is_staggered(result)
   claim retraces_only_if_forced(result)
-  claim result.map(layer => layer.job()) == (old layers).map(layer => layer.job())
-  claim result.map(layer => layer.pen) == (old layers).map(layer => layer.pen)
-  claim result.size == (old layers).size
-  claim every i in 0..result.size {
+
+  // Only the starts change.
+  claim result.size == (old layers).size and every i in 0..result.size {
     result[i] == Layer { ..(old layers)[i], start: result[i].start }
   }
 
@@ -187,6 +184,14 @@ fn staggered(take layers: List<Layer>) -> List<Layer> {
   for index, edit layer in layers { layer.start = starts[index] }
 
   spec patterns = stagger.patterns_of(strokes)
+
+  // The claims speak of like layers, and stagger.stet of patterns. These are the same.
+  prove every j in 0..layers.size {
+    every i in 0..j {
+      is_alike(layers[i], layers[j]) == (patterns[i] == patterns[j])
+    }
+  }
+
   prove every j in 0..layers.size {
     layers[..j].count(earlier => is_alike(earlier, layers[j]))
       == patterns[..j].count_of(patterns[j])
@@ -210,27 +215,51 @@ proof fn counts_agree(layers: [Layer], patterns: [stagger.Pattern], layer: Layer
 }
 
 pub fn design(owned: Inventory, requests: [Request]) -> Flower {
-  // Each refusal is true. Unless a particular choice is asked for, it only fails if no wheel fits
-  // in any ring, the ring that's asked for can't draw the petals, or no combinations make the
-  // chains.
+  // Each refusal is true. With no chain, there's only one if a choice is beyond its ranking's end.
   claim if fails Refusal(refusal) { refusals.is_true(refusal, owned, requests) }
-
-  // With no chain, it only ever fails for a choice that's beyond the end of its ranking.
   claim if fails and requests.all(request => not request.is_inside) {
     any request in requests { (request.choice else 1) > rank(owned, request, none).size }
   }
 
+  // Each request has a pick, which ranks just that request's choices.
   claim if succeeds {
-    result.picks.size == requests.size and every i, request in requests {
-      is_pick_for(result.picks[i], request, ring_before(result.picks, i))
+    result.picks.size == requests.size and every i, picked in result.picks {
+      is_pick_for(picked, requests[i], ring_before(result.picks, i)) and every other: Rosette {
+        picked.ranked.has(other)
+          == is_choice(other, owned, requests, i, drawn_before(result.picks, i))
+      }
+    }
+  }
+
+  // Each pick is drawn with each of its pens, from staggered teeth.
+  claim if succeeds {
+    result.layers.map(layer => layer.job()) == result.picks.flat_map(picked => picked.jobs())
+  }
+
+  claim if succeeds {
+    is_staggered(result.layers) and retraces_only_if_forced(result.layers)
+  }
+
+  // The rest are about harm. Most of them follow from those above, but they stay so that a slip in
+  // `is_choice`, `is_pick_for` or `jobs` can't let that harm through.
+
+  // No pen is lost, added or moved.
+  claim if succeeds {
+    result.layers.map(layer => layer.pen) == requests.flat_map(request => request.pens)
+  }
+
+  // She owns each layer's gears, and nothing that she owns comes nearer to its petals. It's a
+  // substitute exactly when nothing draws them.
+  claim if succeeds {
+    every layer in result.layers {
+      is_nearest_in_box(owned, layer.rosette, layer.request.petals)
     }
   }
 
   claim if succeeds {
-    every i, picked in result.picks {
-      every other: Rosette {
-        picked.ranked.has(other)
-          == is_choice(other, owned, requests, i, drawn_before(result.picks, i))
+    every layer in result.layers {
+      is_substitute(layer.rosette, layer.request) == every other: Rosette {
+        if is_in_box(owned, other) { other.pair.petals() != layer.request.petals }
       }
     }
   }
@@ -262,16 +291,7 @@ pub fn design(owned: Inventory, requests: [Request]) -> Flower {
     }
   }
 
-  // What's inside never comes within 1 mm of what's around it.
-  claim if succeeds {
-    every i in 1..result.picks.size {
-      if requests[i - 1].is_inside {
-        fits_inside(result.picks[i - 1].rosette(), result.picks[i].rosette())
-      }
-    }
-  }
-
-  // Nor does it come that near to anything further out in its chain.
+  // What's inside never comes within 1 mm of anything further out in its chain.
   claim if succeeds {
     every j in 0..result.picks.size {
       every i in 0..j {
@@ -281,41 +301,6 @@ pub fn design(owned: Inventory, requests: [Request]) -> Flower {
       }
     }
   }
-
-  // There's a layer for each pen, in the order asked, and it draws its own request's pick.
-  claim if succeeds {
-    result.layers.map(layer => layer.pen) == requests.flat_map(request => request.pens)
-  }
-
-  claim if succeeds {
-    result.layers.map(layer => layer.job()) == result.picks.flat_map(picked => picked.jobs())
-  }
-
-  claim if succeeds {
-    result.layers.size == requests.sum(request => request.pens.size)
-  }
-
-  claim if succeeds {
-    every layer in result.layers { requests.has(layer.request) }
-  }
-
-  claim if succeeds {
-    every layer in result.layers {
-      is_nearest_in_box(owned, layer.rosette, layer.request.petals)
-    }
-  }
-
-  // A layer is a substitute exactly when nothing in the box draws the requested petals.
-  claim if succeeds {
-    every layer in result.layers {
-      is_substitute(layer.rosette, layer.request) == every other: Rosette {
-        if is_in_box(owned, other) { other.pair.petals() != layer.request.petals }
-      }
-    }
-  }
-
-  claim if succeeds { is_staggered(result.layers) }
-  claim if succeeds { retraces_only_if_forced(result.layers) }
 
   outer_centers = nesting.outer_centers(owned, requests)
   var picks = List<Pick>(), layers = List<Layer>()
