@@ -2,7 +2,7 @@
 import ./gears { Teeth }
 import ./inventory { Inventory }
 import ./nesting { Space, can_finish, fits_inside, is_choice }
-import ./ranking { fits_better, is_in_box, is_in_order, is_nearest_in_box, rank }
+import ./ranking { fits_better, is_in_box, is_in_order, is_nearest_in_box, is_substitute, rank }
 import ./refusals { Refusal }
 import ./request { Pen, Request, is_around }
 import ./rosette { Rosette }
@@ -30,10 +30,6 @@ fn Layer.line(self) -> stagger.Line {
 
 fn Layer.stroke(self) -> stagger.Stroke {
   stagger.Stroke { line: @line(), pen_index: @pen_index, pen_count: @request.pens.size }
-}
-
-pub fn is_substitute(rosette: Rosette, request: Request) -> Bool {
-  rosette.pair.petals() != request.petals
 }
 
 // The pick has its choices in order, and draws the one that was asked for, or else the first.

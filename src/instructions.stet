@@ -1,6 +1,7 @@
 // The words that tell the teacher how to draw a flower. The terminal and the picture share them.
 import unicode
-import ./flower { Flower, Layer, Pick, is_substitute }
+import ./flower { Flower, Layer, Pick }
+import ./ranking { is_substitute }
 import ./request { Positive, Request, describe }
 import ./rosette { Rosette }
 

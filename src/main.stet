@@ -4,13 +4,11 @@
 import cli
 import io
 import system
-import ./flower { Flower, is_substitute }
+import ./flower { Flower }
 import ./gears { Teeth }
 import ./instructions
 import ./inventory { Inventory }
-import ./nesting { BrokenLink }
 import ./request { Positive, Request }
-import ./rosette { Rosette }
 import ./sheet
 
 // These are only ever added to, even if the shell has sent them to an ordinary file.
@@ -95,37 +93,6 @@ fn read_box(path: Path, name: Str) -> Inventory {
   }
 }
 
-// Says that the nearest petal count takes another ring, which `elsewhere` is on.
-fn wrong_ring_message(asked: Request, ring: Teeth, elsewhere: Rosette) -> Text {
-  wanted = asked.petals.with_noun("petal", "petals")
-  other = "but ring {elsewhere.pair.ring} can"
-  if not is_substitute(elsewhere, asked) { return "ring {ring} can't draw {wanted}, {other}" }
-  "nothing in your box draws {wanted}. The nearest is {elsewhere.pair.petals()}, "
-    + "which ring {ring} can't draw, {other}"
-}
-
-fn broken_link_message(link: BrokenLink) -> Text {
-  on_ring = if link.ring is some(ring) { " on ring {ring}" } else { "" }
-  inner = link.inner_petals.with_noun("petal", "petals")
-  "{inner} can't go inside {link.outer_petals}{on_ring}: that takes a "
-    + "blank center of {link.needed_center} mm, and the widest is {link.widest_center} mm"
-}
-
-fn design(owned: Inventory, requests: [Request]) -> Flower {
-  flower.design(owned, requests) catch refusal {
-    fail Failure.not_in_box(match refusal {
-      :nothing_fits => "the box has no wheel that fits inside one of its rings"
-      :no_such_ring(ring) => "the box has no ring {ring}"
-      :not_on_ring(asked, ring, elsewhere) => wrong_ring_message(asked, ring, elsewhere)
-      :no_such_choice(index, choices) => {
-        asked = request.describe(requests, index)
-        "the box has only {choices.with_noun("choice", "choices")} for {asked}"
-      }
-      :cant_nest(link) => broken_link_message(link)
-    })
-  }
-}
-
 // Whether saving there would replace an ordinary file that has something other than a sheet in it.
 fn would_lose_contents(out: Path) -> Bool {
   if output_streams.has(out.display()) { return false }
@@ -161,8 +128,8 @@ fn print(text: Str) {
 
 fn run(options: Options) {
   // What's printed and drawn is the design for the box and the requests that were read.
-  claim before flower.design(owned, asked) {
-    inventory.parse returned owned and request.parse returned asked
+  claim before flower.design(box, asked) {
+    inventory.parse returned box and request.parse returned asked
   }
 
   claim before request.parse(_, ring) { ring == options.ring }
@@ -170,7 +137,11 @@ fn run(options: Options) {
   claim before sheet.draw(shown) { flower.design returned shown }
 
   requests = read_requests(options.words, options.ring)
-  designed = design(read_box(options.box.path(), options.box.text()), requests)
+  owned = read_box(options.box.path(), options.box.text())
+  designed = flower.design(owned, requests) catch refusal {
+    fail Failure.not_in_box(refusal.message(requests))
+  }
+
   if options.out is some(out) {
     path = out.path() else return print(sheet.draw(designed))
     save_sheet(designed, path, out.text(), options.box.path())

@@ -123,6 +123,10 @@ fn combinations(owned: Inventory) -> List<Rosette> {
   })))
 }
 
+pub fn is_substitute(rosette: Rosette, request: Request) -> Bool {
+  rosette.pair.petals() != request.petals
+}
+
 fn petals_off(rosette: Rosette, request: Request) -> Int {
   (rosette.pair.petals() - request.petals).abs()
 }

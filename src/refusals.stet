@@ -1,9 +1,9 @@
-// Why a flower can't be drawn.
+// Works out why a flower can't be drawn, and puts that in words.
 import ./gears { Teeth }
 import ./inventory { Inventory }
 import ./nesting { BrokenLink, can_start, makes_chains }
-import ./ranking { can_draw, eligible, is_in_box, is_nearest_in_box }
-import ./request { Request }
+import ./ranking { can_draw, eligible, is_in_box, is_nearest_in_box, is_substitute }
+import ./request { Request, describe }
 import ./rosette { Rosette }
 
 pub type Refusal =
@@ -63,4 +63,31 @@ fn why_not_drawn(owned: Inventory, request: Request) -> Refusal {
 
   // Some combination would be the nearest, if the box had any.
   :nothing_fits
+}
+
+pub fn Refusal.message(self, requests: [Request]) -> Text {
+  match self {
+    :nothing_fits => "the box has no wheel that fits inside one of its rings"
+    :no_such_ring(ring) => "the box has no ring {ring}"
+    :not_on_ring(request, ring, elsewhere) => wrong_ring_message(request, ring, elsewhere)
+    :no_such_choice(index, choices) =>
+      "the box has only {choices.with_noun("choice", "choices")} for {describe(requests, index)}"
+    :cant_nest(link) => broken_link_message(link)
+  }
+}
+
+// Says that the nearest petal count takes another ring, which `elsewhere` is on.
+fn wrong_ring_message(request: Request, ring: Teeth, elsewhere: Rosette) -> Text {
+  wanted = request.petals.with_noun("petal", "petals")
+  other = "but ring {elsewhere.pair.ring} can"
+  if not is_substitute(elsewhere, request) { return "ring {ring} can't draw {wanted}, {other}" }
+  "nothing in your box draws {wanted}. The nearest is {elsewhere.pair.petals()}, "
+    + "which ring {ring} can't draw, {other}"
+}
+
+fn broken_link_message(link: BrokenLink) -> Text {
+  inner = link.inner_petals.with_noun("petal", "petals")
+  on_ring = if link.ring is some(ring) { " on ring {ring}" } else { "" }
+  "{inner} can't go inside {link.outer_petals}{on_ring}: that takes a blank center of "
+    + "{link.needed_center} mm, and the widest is {link.widest_center} mm"
 }

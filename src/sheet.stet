@@ -3,8 +3,9 @@
 import markup
 import ./curve
 import ./diagram
-import ./flower { Flower, Layer, is_substitute }
+import ./flower { Flower, Layer }
 import ./instructions
+import ./ranking { is_substitute }
 
 const page_width = 210.0
 const margin = 12.0
