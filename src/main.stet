@@ -4,44 +4,20 @@
 import cli
 import io
 import system
-import ./flower { Flower }
+import ./flower
 import ./gears { Teeth }
 import ./instructions
 import ./inventory { Inventory }
 import ./request { Positive, Request }
+import ./saving
 import ./sheet
 
-// These are only ever added to, even if the shell has sent them to an ordinary file.
-const output_streams = ["/dev/stdout", "/dev/stderr", "/dev/fd/1", "/dev/fd/2"]
+// The program has one way to change a file, which is always told the list of gears that was read.
+// Its own claims say which files it leaves alone.
+claim never uses files except [io.read_text, saving.save_sheet]
 
-// No list of gears is ever overwritten. The program has one way to change a file, and only uses it
-// on a path that it has found not to be the one that it read.
-claim never uses files except [
-  io.read_text,
-  io.is_same_file,
-  io.stat,
-  io.open,
-  io.File.read_exact,
-  io.save_or_print,
-]
-
-claim before io.save_or_print(target, _) {
-  every io.read_text(box, _) returned _ {
-    target is some(out) and io.is_same_file(out, box) returned false
-  }
-}
-
-// Nor does it replace any other ordinary file, unless it has found it to be empty or a sheet.
-claim before io.save_or_print(target, _) {
-  target is some(out)
-    and (output_streams.has(out.display()) or any io.stat(path) returned found {
-      path == out
-        and if found is some(file) and file.kind == :file and file.size != 0 {
-          every contents: List<u8> {
-            if io.holds(out.display(), contents) { contents.starts_with("<svg") }
-          }
-        }
-    })
+claim before saving.save_sheet(_, _, box) {
+  every io.read_text(path, _) returned _ { path == box }
 }
 
 // Chooses rings, wheels and pen holes from your box to draw a layered flower.
@@ -93,33 +69,6 @@ fn read_box(path: Path, name: Str) -> Inventory {
   }
 }
 
-// Whether saving there would replace an ordinary file that has something other than a sheet in it.
-fn would_lose_contents(out: Path) -> Bool {
-  if output_streams.has(out.display()) { return false }
-  found = io.stat(out) else return false
-  if found.kind != :file or found.size == 0 { return false }
-  start = io.open(out).read_exact(0, "<svg".size) else return true
-  start != "<svg".bytes
-}
-
-fn save_sheet(designed: Flower, out: Path, name: Str, box: Path) {
-  // Nothing is saved until the file is known not to be the list of gears.
-  claim before io.save_or_print(_, _) { io.is_same_file(out, box) returned false }
-
-  is_box = io.is_same_file(out, box) catch e { fail Failure.write_failed("{e}") }
-  if is_box {
-    fail Failure.bad_input("--out would overwrite your list of gears")
-  }
-
-  would_lose = would_lose_contents(out) catch e { fail Failure.write_failed("{e}") }
-  if would_lose {
-    fail Failure.bad_input("--out would overwrite {name}, which isn't a sheet")
-  }
-
-  svg = sheet.draw(designed)
-  io.save_or_print(out, add => add(svg)) catch e { fail Failure.write_failed("{e}") }
-}
-
 fn print(text: Str) {
   io.with_stdout(add => add(text)) catch e {
     fail Failure.write_failed("the output is incomplete: {e.text()}")
@@ -144,7 +93,12 @@ fn run(options: Options) {
 
   if options.out is some(out) {
     path = out.path() else return print(sheet.draw(designed))
-    save_sheet(designed, path, out.text(), options.box.path())
+    saving.save_sheet(designed, path, options.box.path()) catch e {
+      fail match e {
+        saving.WouldOverwrite(loss) => Failure.bad_input(loss.message(out.text()))
+        io.Error(error) => Failure.write_failed("{error}")
+      }
+    }
   }
 
   print(instructions.report(designed, options.top))
