@@ -1,14 +1,18 @@
 # Gears for a Flower
 
-Chooses toothed rings, wheels and pen holes from your own drawing set to draw a layered flower. It
-ranks the combinations that you own, staggers the layers by whole teeth, and makes an SVG sheet with
-the whole flower, a preview of each layer, and the setup for each pen.
+This program is for anyone who has a drawing set of toothed rings and wheels, and wants to draw a
+layered flower with it. You list the gears that you own, and ask for some petals. It ranks the rings,
+wheels and pen holes that draw them, and staggers the layers by whole teeth. It can also save an SVG
+sheet with the whole flower, a preview of each layer, and the setup for each pen.
 
-Build it with `stet build`, which writes the command to tmp/main. Then:
+From this folder, build the program and draw a flower with the sample box:
 
+    stet build
     tmp/main examples/box.txt 12 looped 10% crimson orange 24 pointed navy -o tmp/flower.svg
 
-That prints the best combinations for each request, and then steps like these:
+That asks for 12 looped petals with a 10% opening, once in crimson and once in orange, and then for 24
+pointed petals in navy. It saves the sheet as tmp/flower.svg. It prints the best combinations for each
+request, and then steps like these:
 
     Layer 2: orange pen
       12 petals, looped tips, 11% opening, 72 mm wide
@@ -41,24 +45,34 @@ be one number or two. So `12,5%`, `1,200`, `12,24` and `#c03,30%` are refused, a
 changed. Use a whole number, or put a space after the comma. Every other comma in a request is read as
 a space, as in `12, 24`, `12,red,blue` and `25%,24`. The name of the box or the sheet may have any comma.
 
-`-o FILE` saves the sheet, and `-o -` prints only the sheet. `--top N` lists N combinations for each
-request, in place of five. `--ring 144` draws the whole flower on ring 144. Each may be given once.
+## Options
+Each option may be given once.
+
+| Option | What it does |
+|-|-|
+| `-o FILE` | Saves the sheet. `-o -` prints only the sheet. |
+| `--top N` | Lists N combinations for each request, in place of five. |
+| `--ring 144` | Draws the whole flower on ring 144. |
 
 `-o` only replaces an ordinary file if it's empty or begins with `<svg`, and a link goes by the file
 that it leads to. So a list of gears is safe, but any file that begins with `<svg` is taken for a
-sheet, even a picture from another program.
+sheet, even a picture from another program. The check doesn't cover your shell's `>` or `>>`, even by
+way of `-o /dev/stdout`, or a file that's swapped between the check and the save.
 
+## How combinations are ranked
 The petal count comes first. If nothing in your box draws it, you get the nearest count, labeled as a
-substitute, as in `tmp/main examples/box.txt 13`. Combinations are then ranked by their tips, by how
-many of the request's pens get a starting tooth of their own, by the points off the opening plus the
-millimeters off the width, by not needing a change of ring, by having a wheel with at most half of its
-ring's teeth if you asked for `pointed`, by nearness to a 20% opening, and by fewer laps. An opening or
-a width that you didn't ask for counts as 0.
+substitute, as in `tmp/main examples/box.txt 13`.
 
-It exits with 1 if no wheel fits a ring, there's no such choice, the layers can't be nested, or the ring
-that you asked for isn't in the box or can't draw the petals. It exits with 2 for a mistake in the
-request, an option or the box, or a file that `-o` may not replace. It exits with 3 if it can't write
-its output, or can't read that file to find out.
+The combinations with that count are then compared by these steps. Each step only breaks a tie in the
+ones above it. The better combination is the one that:
+1. has the tips that you asked for, or the nearest kind.
+2. gives more of the request's pens a starting tooth of their own.
+3. is nearer to your opening and width. The points off the opening are added to the millimeters off
+   the width, and one that you didn't ask for counts as 0.
+4. needs no change of ring.
+5. has a wheel with at most half of its ring's teeth, if you asked for `pointed`.
+6. is nearer to a 20% opening.
+7. takes fewer laps.
 
 ## Nesting layers
 
@@ -87,6 +101,13 @@ and chains are made from it.
 A petal count is never changed to stay on the ring. If only another ring draws your petals, or the
 nearest count to them, you're told of a ring that does, and no sheet is made or changed.
 
+## Exit codes
+| Code | When |
+|-|-|
+| 1 | No wheel fits a ring, there's no such choice, the layers can't be nested, or the ring that you asked for isn't in the box or can't draw the petals. |
+| 2 | There's a mistake in a request, an option or the box, or `-o` names a file that it may not replace. |
+| 3 | The output can't be written, or the file that `-o` names can't be read to check it. |
+
 ## Before you draw
 - A wheel that's only a few teeth smaller than its ring may jam.
 - A hole that doesn't line up with a tooth turns its layer a little from the preview.
@@ -98,14 +119,12 @@ nearest count to them, you're told of a ring that does, and no sheet is made or 
   own.
 
 ## What's proved, and what's tested
-### Proved
-A request with a **comma between digits** is never accepted. Passing your words on to be read is only
-tested, and so are the message, the exit code and reading every other comma as a space.
+The proofs are about the gears and starting teeth that the program chooses. Reading what you typed, and
+nearly all that's printed or drawn, are only tested. Nothing has been tried with real gears.
 
-The rules below are proved of the gears and starting teeth that the program chooses, for every box and
-request, in any run that finishes. It's also proved that the report and the sheet are given those
-choices unchanged. But reading your box, requests and options is only tested. So is all that's printed
-or drawn, even the numbers in the steps and the messages, except where a rule says otherwise.
+### Proved
+These hold for every box and request that's been read, in any run that finishes. The report and the
+sheet are given these choices unchanged.
 - **Petals and laps** follow exactly from the tooth counts, and the line closes on no earlier lap.
 - **Your gears.** Every ranked combination and every layer uses a ring, a wheel and a hole from the
   box, and the wheel is smaller than the ring.
@@ -114,47 +133,44 @@ or drawn, even the numbers in the steps and the messages, except where a rule sa
 - **The ranking** has every combination with the nearest petal count, in the order given above. With
   `--ring`, it has just those on that ring, in that same order. In a chain, it has just those that go
   around the one drawn before and leave some way to finish.
-  Working out a combination's opening, printed width and kind of tips is only tested, and so is listing
-  each just once, with ties in the box's order.
 - **What's drawn** is the first in the ranking, which nothing there beats, or else the `choice` that
   you asked for. Its row is the one that's marked, even below `--top`, and each row has its own
   combination's ring, wheel, hole, petals and laps.
 - **Refusals.** A flower is only refused if no wheel fits any ring, your `--ring` isn't in the box or
-  can't draw the petals, a chain can't be made, or the ranking is shorter than your `choice`. Which
-  reason you're given, when there are several, is only tested.
+  can't draw the petals, a chain can't be made, or the ranking is shorter than your `choice`.
 - **One ring.** With `--ring`, every ranked combination and every layer is on that ring. If you're told
   that the box has no such ring, it hasn't. If you're sent to another ring, that one draws the box's
   nearest petal count, and yours doesn't.
 - **Nesting.** A request that says `inside` is drawn at least 2 mm narrower than the blank center of
-  each later one in its chain. That this leaves 1 mm between the lines of rolling wheels is only tested.
-  You're only told that a chain can't be made if no combinations with the nearest petal counts make
-  all of your chains, on your `--ring` if you gave one. Which link is named, and its two lengths, are
-  only tested.
+  each later one in its chain. You're only told that a chain can't be made if no combinations with the
+  nearest petal counts make all of your chains, on your `--ring` if you gave one.
 - **Pens.** Every request has a pen. There's one layer for each pen, in the order asked, and it uses
   the combination that was picked for that pen's request.
 - **Staggering.** Every layer starts on a whole tooth, less than a petal from the top. Layers with the
-  same ring and petal count only share a tooth once every tooth across that petal is taken.
-  A layer only retraces another's line if it would from every tooth, with the gears that were picked.
-  Spreading like layers evenly, the order in which they take their teeth, and turning other layers
-  away from them are only tested.
+  same ring and petal count only share a tooth once every tooth across that petal is taken. A layer
+  only retraces another's line if it would from every tooth, with the gears that were picked.
 
 ### Checked on every run
-The sheet isn't saved over a list of gears. It's proved that the program has no other way to change a
-file, and only saves after finding that the output isn't the file that it read. It's also proved to
-replace an ordinary file only after finding that it's empty or begins with `<svg`. That doesn't cover
-your shell's `>` or `>>`, even by way of `-o /dev/stdout`, or a file that's swapped between the check
-and the save. That those files and new ones do get saved is only tested, and so are the messages and
-exit codes.
+The program makes these checks as it runs, and it's proved that it can't skip them.
+- **Commas.** The reader of requests never accepts a comma between digits.
+- **Saving.** The program has one way to change a file. It only saves after finding that the output
+  isn't the box that it read, and only replaces an ordinary file after finding that it's empty or
+  begins with `<svg`. The limits of that check are under "Options".
 
 ### Only tested
-- **Reading** the box, and the rest of the requests. Generated boxes are written out and read back.
-- **The printed report** is compared with a plain version's (src/plain.tests), on generated boxes of
-  up to 53 teeth, with and without `--ring`. That covers the headings, the summaries, the steps, the
-  other warnings, and the same words on the sheet.
-- **The pictures.** A test follows each card's instructions with a model of the gears
-  (src/rolling.tests), in boxes of many scales. It compares the lines, the setup diagram, the colors
-  and the widths with the sheet's.
-- **The opening and the kind of tips** are compared with the line that's drawn. Where one kind ends and
-  the next begins was judged by eye.
-
-Nothing has been tried with real gears.
+- **Reading** the box, the options and the requests is tested, including passing your words on to be
+  read, and taking every other comma as a space. Generated boxes are written out and read back.
+- **The opening, the printed width and the kind of tips,** which the ranking goes by, are compared with
+  the line that's drawn. Where one kind of tip ends and the next begins was judged by eye.
+- **The printed report** is compared with a plain version's (src/plain.tests), on generated boxes of up
+  to 53 teeth and a few larger ones, with and without `--ring`. That covers the headings, the summaries,
+  the steps and their numbers, the other warnings, and the same words on the sheet. It also covers
+  listing each combination just once, with ties in the box's order.
+- **The messages and exit codes** are tested. So are which reason you're given when there are several,
+  which link of a chain is named, and its two lengths.
+- **The spacing of the layers** is tested: spreading like layers evenly, the order in which they take
+  their teeth, and turning other layers away from them.
+- **The pictures** are tested by following each card's instructions with a model of the gears
+  (src/rolling.tests), in boxes of many scales. The lines, the setup diagram, the colors and the widths
+  are compared with the sheet's. The same model checks that nested lines are 1 mm apart.
+- **Saving** is tested to work for a new file, an empty one and an old sheet.

@@ -174,7 +174,7 @@ test "following the cards leaves a millimeter of paper around the inner layers" 
   second: FewPetals,
   width: Width,
 ) {
-  // Whether it's right to refuse a chain is tested in main.tests.
+  // Whether it's right to refuse a chain is tested in command/against_plain.tests.
   svg = sheet_for("{first} {width}mm red blue inside {second} green") catch :cant_nest(_) { return }
   owned = boxes.example()
   check_by_following(svg, owned)
