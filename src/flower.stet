@@ -191,23 +191,9 @@ fn staggered(take layers: List<Layer>) -> List<Layer> {
   prove every j in 0..layers.size {
     layers[..j].count(earlier => is_alike(earlier, layers[j]))
       == patterns[..j].count_of(patterns[j])
-  } by {
-    counts_agree(layers[..j], patterns[..j], layers[j])
   }
 
   layers
-}
-
-// Layers are alike exactly when they have the same pattern.
-proof fn counts_agree(layers: [Layer], patterns: [stagger.Pattern], layer: Layer) {
-  require patterns.size == layers.size
-  require every i in 0..layers.size { patterns[i] == stagger.pattern(layers[i].rosette.pair) }
-  claim layers.count(other => is_alike(other, layer))
-    == patterns.count_of(stagger.pattern(layer.rosette.pair))
-
-  if layers.size > 0 {
-    counts_agree(layers[..layers.size - 1], patterns[..layers.size - 1], layer)
-  }
 }
 
 pub fn design(owned: Inventory, requests: [Request]) -> Flower {

@@ -37,7 +37,6 @@ pub fn starting_teeth(strokes: [Stroke]) -> List<Int> {
   distinct = Set.of(patterns)
   var starts = List.filled(strokes.size, 0), placed = Set<(Pattern, Int)>()
   for current in distinct {
-    invariant starts.size == strokes.size
     invariant every j in 0..strokes.size {
       if not _rest.has(patterns[j]) { starts_well(strokes, starts, j) }
     }
@@ -70,7 +69,6 @@ fn spread_out(set: [Stroke], current: Pattern, placed: [(Pattern, Int)]) -> List
   order = List.filled_by(set.size, index => index).sorted_by(index => set[index].fraction())
   var starts = List.filled(set.size, 0)
   hand_out(even_teeth(set.size, current, best), order, edit starts)
-  prove every i in 0..set.size { order.has(i) }
   starts
 }
 
@@ -137,8 +135,6 @@ fn share_out(set: [Stroke], current: Pattern) -> List<Int> {
 
   var starts = List.filled_by(current.spacing, tooth => tooth)
   for index in current.spacing..set.size {
-    invariant shares_well(set[..index], starts, current)
-
     starts.push(shared_tooth(set[index].line, current, set[..index], starts))
   }
 
@@ -172,19 +168,6 @@ fn positions_of(wanted: Pattern, patterns: [Pattern]) -> List<Int> {
   var positions = List<Int>()
   for index, other in patterns {
     invariant positions.size == patterns[..index].count_of(wanted)
-    invariant every k in 0..positions.size {
-      0 <= positions[k] < index
-        and patterns[positions[k]] == wanted
-        and patterns[..positions[k]].count_of(wanted) == k
-    }
-
-    invariant every k in 0..positions.size {
-      every h in 0..k { positions[h] < positions[k] }
-    }
-
-    invariant every j in 0..index {
-      if patterns[j] == wanted { positions.has(j) }
-    }
 
     if other == wanted { positions.push(index) }
   }
@@ -204,18 +187,7 @@ fn hand_out(teeth: [Int], positions: [Int], edit starts: List<Int>) {
     }
   }
 
-  for at, position in positions {
-    invariant starts.size == (old starts).size
-    invariant every j in 0..starts.size {
-      if positions[..at].has(j) {
-        any k in 0..at { positions[k] == j and starts[j] == teeth[k] }
-      } else {
-        starts[j] == (old starts)[j]
-      }
-    }
-
-    starts[position] = teeth[at]
-  }
+  for at, position in positions { starts[position] = teeth[at] }
 }
 
 // The layer at `j` starts on one of the teeth across its petal. It only shares that tooth once the

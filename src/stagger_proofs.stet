@@ -1,4 +1,4 @@
-// The steps that carry a proof about each set of like layers over to the whole flower.
+// The steps that prove stagger.stet's claims, first of one set and then of the whole flower.
 part of stagger
 
 // What `starts_well` says of every layer, for one set by itself.
@@ -97,6 +97,7 @@ proof fn even_teeth_differ(count: Size, spacing: Teeth, shift: Size) {
       even_tooth(i, count, spacing, shift) != even_tooth(j, count, spacing, shift)
     }
   } by {
+    // The prover can do without this, but it shows why.
     two_even_teeth_differ(i, j, count, spacing, shift)
   }
 }
